@@ -1,0 +1,157 @@
+// Where the power goes, given which switches are closed.
+import ./network { Network, PlaceId, SwitchId }
+
+// How a place gets its power. A Link's `depth` is the number of switches back to the source.
+pub type Feed = dead | source | fed(Link)
+pub data Link { switch: SwitchId, upstream: PlaceId, depth: Size }
+
+pub fn Feed.is_live(self) -> Bool { self is not :dead }
+
+pub fn Feed.depth(self) -> Size {
+  if self is :fed(link) { link.depth } else { 0 }
+}
+
+pub fn Feed.is_through(self, switch: SwitchId) -> Bool {
+  self is :fed(link) and link.switch == switch
+}
+
+pub fn Feed.is_from(self, place: PlaceId) -> Bool { self is :fed(link) and link.upstream == place }
+
+// Each live place is a source, or is fed through a closed switch from a live place that's nearer to
+// one. So nothing is live without a path back to a source.
+pub spec fn leads_to_sources(network: Network, closed: [Bool], feeds: [Feed]) -> Bool {
+  feeds.size == network.places.size
+    and closed.size == network.switches.size
+    and (every place, feed in feeds { (feed is :source) == network.places[place].is_source })
+    and every place, feed in feeds {
+      if feed is :fed(link) {
+        link.switch < closed.size
+          and closed[link.switch]
+          and network.switches[link.switch].joins(link.upstream, place)
+          and link.upstream < feeds.size
+          and feeds[link.upstream].is_live()
+          and link.depth == feeds[link.upstream].depth() + 1
+      }
+    }
+}
+
+// Power also crosses every closed switch, so everything with such a path is live.
+pub spec fn is_traced(network: Network, closed: [Bool], feeds: [Feed]) -> Bool {
+  leads_to_sources(network, closed, feeds) and every id, switch in network.switches {
+    if closed[id] { feeds[switch.from].is_live() == feeds[switch.to].is_live() }
+  }
+}
+
+// Follows the power out from the sources, and returns each place's feed.
+pub fn trace_feeds(network: Network, closed: [Bool]) -> List<Feed> {
+  require closed.size == network.switches.size
+  claim is_traced(network, closed, result)
+
+  var feeds = network.places.map(place => if place.is_source { Feed.source } else { Feed.dead })
+  while next_to_cross(network, closed, feeds) is some(id) {
+    invariant leads_to_sources(network, closed, feeds)
+
+    (from, to) = (network.switches[id].from, network.switches[id].to)
+    (upstream, downstream) = if feeds[from].is_live() { (from, to) } else { (to, from) }
+    feeds[downstream] = :fed(Link { switch: id, upstream, depth: feeds[upstream].depth() + 1 })
+  }
+
+  feeds
+}
+
+// Finds a closed switch that so far has power on just one side.
+fn next_to_cross(network: Network, closed: [Bool], feeds: [Feed]) -> SwitchId? {
+  for id, switch in network.switches {
+    if closed[id] and feeds[switch.from].is_live() != feeds[switch.to].is_live() { return id }
+  }
+
+  none
+}
+
+// Whether power reaches each place by only one path. A live, closed switch that feeds neither of
+// its ends would complete a loop, or join two sources.
+pub fn is_radial(network: Network, closed: [Bool], feeds: [Feed]) -> Bool {
+  require closed.size == network.switches.size, feeds.size == network.places.size
+
+  every id, switch in network.switches {
+    not closed[id]
+      or not feeds[switch.from].is_live()
+      or feeds[switch.from].is_through(id)
+      or feeds[switch.to].is_through(id)
+  }
+}
+
+// A live place carries its own demand, and the loads of the places that it feeds.
+pub spec fn is_balanced_at(network: Network, feeds: [Feed], loads: [Size], place: PlaceId) -> Bool {
+  require place < feeds.size, feeds.size == network.places.size, loads.size == feeds.size
+
+  loads[place]
+    == if feeds[place].is_live() {
+      network.places[place].demand_kw + passed_on(feeds, loads, place)
+    } else {
+      0
+    }
+}
+
+spec fn passed_on(feeds: [Feed], loads: [Size], place: PlaceId) -> Int {
+  require loads.size == feeds.size
+
+  range_list(0, feeds.size).sum(other => if feeds[other].is_from(place) { loads[other] } else { 0 })
+}
+
+pub spec fn is_balanced(network: Network, feeds: [Feed], loads: [Size]) -> Bool {
+  feeds.size == network.places.size
+    and loads.size == feeds.size
+    and every place in 0..feeds.size { is_balanced_at(network, feeds, loads, place) }
+}
+
+// Returns the kilowatts that each place carries.
+pub fn loads_for(network: Network, feeds: [Feed]) -> List<Size> {
+  require feeds.size == network.places.size
+  proved require every feed in feeds {
+    if feed is :fed(link) {
+      link.upstream < feeds.size and feeds[link.upstream].depth() < link.depth
+    }
+  }
+
+  claim is_balanced(network, feeds, result)
+
+  places = List.filled_by(feeds.size, place => place)
+  farthest_first = places.sorted_by(place => -feeds[place].depth())
+  var loads = List<Size>.filled(feeds.size, 0)
+  for done, place in farthest_first {
+    invariant loads.size == feeds.size
+    invariant every i in 0..done { is_balanced_at(network, feeds, loads, farthest_first[i]) }
+
+    beyond = places.sum(other => if feeds[other].is_from(place) { loads[other] } else { 0 })
+    prove beyond == passed_on(feeds, loads, place)
+    spec before = loads
+    loads[place] = if feeds[place].is_live() { network.places[place].demand_kw + beyond } else { 0 }
+    prove every i in 0..=done { not feeds[place].is_from(farthest_first[i]) }
+    prove every i in 0..=done {
+      passed_on(feeds, loads, farthest_first[i]) == passed_on(feeds, before, farthest_first[i])
+    }
+  }
+
+  loads
+}
+
+// A section that's dead really is isolated: no path of closed switches joins it to any source.
+pub proof fn every_path_from_a_source_is_live(
+  network: Network,
+  closed: [Bool],
+  feeds: [Feed],
+  path: [PlaceId],
+) {
+  require is_traced(network, closed, feeds), every place in path { place < feeds.size }
+  require path.size > 0, network.places[path[0]].is_source
+  require every step in 1..path.size {
+    any id, switch in network.switches { closed[id] and switch.joins(path[step - 1], path[step]) }
+  }
+
+  claim feeds[path[path.size - 1]].is_live()
+
+  if path.size > 1 {
+    every_path_from_a_source_is_live(network, closed, feeds, path[..path.size - 1])
+  }
+}
