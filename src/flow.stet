@@ -155,3 +155,52 @@ pub proof fn every_path_from_a_source_is_live(
     every_path_from_a_source_is_live(network, closed, feeds, path[..path.size - 1])
   }
 }
+
+// ## Opening switches
+
+pub spec fn closes_nothing(closed: [Bool], now_closed: [Bool]) -> Bool {
+  now_closed.size == closed.size and every id in 0..closed.size { closed[id] or not now_closed[id] }
+}
+
+// In a radial network, whatever stays live is fed just as it was.
+pub proof fn opening_keeps_feed(
+  network: Network,
+  closed: [Bool],
+  feeds: [Feed],
+  now_closed: [Bool],
+  now_feeds: [Feed],
+  place: PlaceId,
+) {
+  require is_traced(network, closed, feeds), is_radial(network, closed, feeds)
+  require is_traced(network, now_closed, now_feeds), closes_nothing(closed, now_closed)
+  require place < feeds.size
+  decreases now_feeds[place].depth()
+  claim now_feeds[place] is :dead or now_feeds[place] == feeds[place]
+
+  if now_feeds[place] is :fed(link) {
+    opening_keeps_feed(network, closed, feeds, now_closed, now_feeds, link.upstream)
+  }
+}
+
+// If some places go dead and the rest keep their feeds, no line's load goes up.
+pub proof fn shedding_lowers_load(
+  network: Network,
+  closed: [Bool],
+  feeds: [Feed],
+  loads: [Size],
+  now_feeds: [Feed],
+  now_loads: [Size],
+  place: PlaceId,
+) {
+  require is_traced(network, closed, feeds), place < feeds.size
+  require is_balanced(network, feeds, loads), is_balanced(network, now_feeds, now_loads)
+  require every other, feed in now_feeds { feed is :dead or feed == feeds[other] }
+  decreases feeds.sum(feed => feed.depth()) - feeds[place].depth()
+  claim now_loads[place] <= loads[place]
+
+  prove every other in 0..feeds.size {
+    if feeds[other].is_from(place) { now_loads[other] <= loads[other] }
+  } by {
+    shedding_lowers_load(network, closed, feeds, loads, now_feeds, now_loads, other)
+  }
+}

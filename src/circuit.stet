@@ -1,0 +1,118 @@
+// A network with each of its switches open or closed, and the rules for operating them.
+import ./flow { Feed }
+import ./network { Network, PlaceId, SwitchId }
+
+// Why some switches can't be closed together. It's `parallel` if power would reach a place by two
+// paths.
+pub type Hazard = held(PlaceId) | parallel | overload(PlaceId)
+
+// `closed` has an item for each switch, and `feeds` and `loads` have one for each place.
+pub type Circuit {
+  pub readonly network: Network,
+  pub readonly closed: List<Bool>,
+  pub readonly feeds: List<Feed>,
+  pub readonly loads: List<Size>,
+}
+  claim flow.is_traced(@network, @closed, @feeds)
+  claim flow.is_radial(@network, @closed, @feeds)
+  claim flow.is_balanced(@network, @feeds, @loads)
+
+  // No line or source ever carries more than it can.
+  claim every place, load in @loads { load <= @network.places[place].capacity_kw }
+
+// The feeds and loads aren't saved, but worked out again when a circuit is read back.
+pub data SavedCircuit { network: Network, closed: List<Bool> }
+  where closed.size == network.switches.size
+
+pub Circuit is StandIn {
+  fn stand_in(self) -> SavedCircuit { SavedCircuit { network: @network, closed: @closed } }
+
+  fn from_stand_in(take saved: SavedCircuit) -> Circuit? {
+    Circuit(saved.network, saved.closed) catch _ { return none }
+  }
+}
+
+// Fails with a Hazard if those switches can't be closed while crews hold the `held` sections.
+pub fn Circuit.new(
+  take network: Network,
+  take closed: List<Bool>,
+  held: [PlaceId] = [],
+) -> Circuit {
+  require closed.size == network.switches.size
+  claim if succeeds { result.network == network and result.closed == closed }
+  claim if succeeds {
+    every section in held { result.is_isolated(section) }
+  }
+
+  feeds = flow.trace_feeds(network, closed)
+  if held.first_where(section => feeds[section].is_live()) is some(section) {
+    fail Hazard.held(section)
+  }
+
+  if not flow.is_radial(network, closed, feeds) { fail Hazard.parallel }
+
+  loads = flow.loads_for(network, feeds)
+  for place, load in loads {
+    if load > network.places[place].capacity_kw { fail Hazard.overload(place) }
+  }
+
+  Circuit { network, closed, feeds, loads }
+}
+
+// Whether no path of closed switches joins this place to a source.
+pub fn Circuit.is_isolated(self, place: PlaceId) -> Bool { @feeds.get(place) is some(:dead) }
+
+pub fn Circuit.close(edit self, switch: SwitchId, held: [PlaceId]) {
+  claim @network == old @network
+  claim if fails { identical(self, old self) }
+  claim if succeeds { @closed == (old @closed).with_item_at(switch, true) }
+  claim if succeeds {
+    every section in held { @is_isolated(section) }
+  }
+
+  var closed = copy @closed
+  closed[switch] = true
+  self = Circuit(copy @network, closed, held)
+}
+
+// Opening is never refused, since it can't switch anything on or add to a load.
+pub fn Circuit.open(edit self, switch: SwitchId) {
+  claim @network == old @network and @closed == (old @closed).with_item_at(switch, false)
+  claim every place in 0..@feeds.size {
+    if (old self).is_isolated(place) { @is_isolated(place) }
+  }
+
+  var closed = copy @closed
+  closed[switch] = false
+  feeds = flow.trace_feeds(@network, closed)
+  loads = flow.loads_for(@network, feeds)
+  prove every place, feed in feeds { feed is :dead or feed == @feeds[place] } by {
+    flow.opening_keeps_feed(@network, @closed, @feeds, closed, feeds, place)
+  }
+
+  prove every place, load in loads { load <= @loads[place] } by {
+    flow.shedding_lowers_load(@network, @closed, @feeds, @loads, feeds, loads, place)
+  }
+
+  @closed = closed
+  @feeds = feeds
+  @loads = loads
+}
+
+pub fn Circuit.dark_customers(self) -> Size {
+  claim result == range_list(0, @feeds.size)
+    .sum(place => if @is_isolated(place) { @network.places[place].customers } else { 0 })
+
+  var dark = 0
+  for id, place in @network.places {
+    if @is_isolated(id) { dark += place.customers }
+  }
+
+  dark
+}
+
+// The network on an ordinary day, when all but the spare connections are closed.
+pub fn normal(take network: Network) -> Circuit {
+  closed = network.switches.map(switch => switch.kind is not :spare)
+  Circuit(network, closed)
+}
