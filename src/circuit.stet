@@ -62,6 +62,13 @@ pub fn Circuit.new(
 // Whether no path of closed switches joins this place to a source.
 pub fn Circuit.is_isolated(self, place: PlaceId) -> Bool { @feeds.get(place) is some(:dead) }
 
+// Whether this is the same network as `before`, and all that was isolated there still is.
+pub spec fn Circuit.switches_nothing_on(self, before: Circuit) -> Bool {
+  @network == before.network and every place in 0..before.feeds.size {
+    if before.is_isolated(place) { @is_isolated(place) }
+  }
+}
+
 pub fn Circuit.close(edit self, switch: SwitchId, held: [PlaceId]) {
   claim @network == old @network
   claim if fails { identical(self, old self) }
@@ -77,10 +84,8 @@ pub fn Circuit.close(edit self, switch: SwitchId, held: [PlaceId]) {
 
 // Opening is never refused, since it can't switch anything on or add to a load.
 pub fn Circuit.open(edit self, switch: SwitchId) {
-  claim @network == old @network and @closed == (old @closed).with_item_at(switch, false)
-  claim every place in 0..@feeds.size {
-    if (old self).is_isolated(place) { @is_isolated(place) }
-  }
+  claim @closed == (old @closed).with_item_at(switch, false)
+  claim @switches_nothing_on(old self)
 
   var closed = copy @closed
   closed[switch] = false

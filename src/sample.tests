@@ -3,7 +3,9 @@
 //     North -- Mill -- Church -- Farm .. Dock -- South
 //                        ~
 //                      Orchard
-import ./network { Customers, Kilowatts, Name, Network, Place, Point, Switch }
+import ./circuit
+import ./grid { Break, Grid }
+import ./network { PlaceId, Customers, Kilowatts, Name, Network, Place, Point, Switch }
 
 pub const north = 0
 pub const south = 1
@@ -25,7 +27,7 @@ fn source(name: Name, at: Point, capacity_kw: Kilowatts) -> Place {
 }
 
 // Each customer draws 2 kW.
-fn section(name: Name, at: Point, customers: Customers, capacity_kw: Kilowatts) -> Place {
+fn line(name: Name, at: Point, customers: Customers, capacity_kw: Kilowatts) -> Place {
   Place { name, at, is_source: false, capacity_kw, customers, demand_kw: 2 * customers }
 }
 
@@ -34,11 +36,11 @@ pub const town = Network {
   places: [
     source("North", Point { x: 0, y: 0 }, 2000),
     source("South", Point { x: 50, y: 0 }, 2000),
-    section("Mill", Point { x: 10, y: 0 }, 300, 1500),
-    section("Church", Point { x: 20, y: 0 }, 100, 1000),
-    section("Farm", Point { x: 30, y: 0 }, 20, 1000),
-    section("Orchard", Point { x: 20, y: 10 }, 5, 100),
-    section("Dock", Point { x: 40, y: 0 }, 200, 440),
+    line("Mill", Point { x: 10, y: 0 }, 300, 1500),
+    line("Church", Point { x: 20, y: 0 }, 100, 1000),
+    line("Farm", Point { x: 30, y: 0 }, 20, 1000),
+    line("Orchard", Point { x: 20, y: 10 }, 5, 100),
+    line("Dock", Point { x: 40, y: 0 }, 200, 440),
   ],
   switches: [
     Switch { name: "north-mill", from: north, to: mill, kind: :manual },
@@ -48,4 +50,9 @@ pub const town = Network {
     Switch { name: "south-dock", from: south, to: dock, kind: :manual },
     Switch { name: "farm-dock", from: farm, to: dock, kind: :spare },
   ],
+}
+
+// The town with those sections broken. Each takes an hour to repair.
+pub fn after_storm(broken: [PlaceId]) -> Grid {
+  Grid(circuit.normal(town), broken.map(section => Break { section, repair_minutes: 60 }))
 }

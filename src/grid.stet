@@ -1,0 +1,116 @@
+// A circuit after the storm: where it's broken, and how much of that the patrols have found.
+import server/store
+import ./circuit { Circuit }
+import ./flow
+import ./network { PlaceId, SwitchId }
+
+pub type RepairMinutes = Int where 1 <= it <= 1440
+pub data Break { section: PlaceId, repair_minutes: RepairMinutes }
+
+// What the players know about a section.
+pub type Finding = unknown | clear | broken(RepairMinutes) | repaired
+
+// `breaks` has those that are still to be repaired. It's the drill's secret, so package.stet limits
+// who may call the methods that give it away.
+pub type Grid {
+  pub readonly circuit: Circuit,
+  pub readonly blown: Set<SwitchId>,
+  breaks: List<Break>,
+  patrolled: Set<PlaceId> = Set(),
+  repaired: Set<PlaceId> = Set(),
+}
+  // A broken section never has power.
+  claim every broken in @breaks { @circuit.is_isolated(broken.section) }
+
+pub Grid is store.Row
+
+// The storm strikes.
+pub fn Grid.new(take circuit: Circuit, take breaks: List<Break>) -> Grid {
+  claim every section: PlaceId { result.finding(section) is :unknown }
+
+  blown = blow_fuses(edit circuit, breaks)
+  Grid { circuit, blown: Set.of(blown), breaks }
+}
+
+// Opens fuses until no break is live, and returns them. Those nearest a source go first, so a break
+// that's beyond another doesn't give itself away by blowing a fuse of its own.
+fn blow_fuses(edit circuit: Circuit, breaks: [Break]) -> List<SwitchId> {
+  claim circuit.switches_nothing_on(old circuit)
+  claim every broken in breaks { circuit.is_isolated(broken.section) }
+
+  var blown = List<SwitchId>()
+  loop {
+    invariant circuit.switches_nothing_on(old circuit)
+
+    live = breaks.filter(broken => not circuit.is_isolated(broken.section))
+    fuses = live.map(broken => fuse_protecting(circuit, broken.section))
+    fuse = fuses.min_by(link => link.depth) else return blown
+    circuit.open(fuse.switch)
+    blown.push(fuse.switch)
+  }
+}
+
+// The first fuse on the way from a live section to its source. A switch at a source is its breaker,
+// and acts as a fuse whatever its kind.
+fn fuse_protecting(circuit: Circuit, section: PlaceId) -> flow.Link {
+  var place = section
+  loop {
+    :fed(link) = circuit.feeds[place] else panic("a live section leads back to a source")
+    is_fuse = circuit.network.switches[link.switch].kind is :fuse
+    if is_fuse or circuit.feeds[link.upstream] is :source { return link }
+    place = link.upstream
+  }
+}
+
+pub fn Grid.open(edit self, switch: SwitchId) {
+  claim @circuit.switches_nothing_on(old @circuit)
+
+  @circuit.open(switch)
+  _ = @blown.swap_remove(switch)
+}
+
+// Fails with a Hazard if it isn't safe. Returns false if the power reached a break and blew a fuse.
+pub fn Grid.close(edit self, switch: SwitchId, held: [PlaceId]) -> Bool {
+  claim @circuit.network == old @circuit.network
+  claim if fails { identical(self, old self) }
+  claim if succeeds {
+    every section in held { @circuit.is_isolated(section) }
+  }
+
+  @circuit.close(switch, held)
+  newly_blown = blow_fuses(edit @circuit, @breaks)
+  _ = @blown.swap_remove(switch)
+  @blown.extend(newly_blown)
+  newly_blown.is_empty()
+}
+
+pub fn Grid.patrol(edit self, section: PlaceId) { @patrolled.add(section) }
+
+pub fn Grid.repair(edit self, section: PlaceId) {
+  @breaks.retain(broken => broken.section != section)
+  @repaired.add(section)
+}
+
+pub fn Grid.finding(self, section: PlaceId) -> Finding {
+  claim (result is :unknown) == not @patrolled.has(section)
+
+  if not @patrolled.has(section) { return :unknown }
+  if @breaks.first_where(broken => broken.section == section) is some(found) {
+    return :broken(found.repair_minutes)
+  }
+
+  if @repaired.has(section) { :repaired } else { :clear }
+}
+
+// Whether every break is repaired and every customer has power.
+pub fn Grid.is_restored(self) -> Bool { @breaks.is_empty() and @circuit.dark_customers() == 0 }
+
+// Whether there's a break on this section, or on one that shares a switch with it.
+pub fn Grid.has_break_near(self, section: PlaceId) -> Bool {
+  @breaks.any(broken => {
+    broken.section == section
+      or @circuit.network.switches.any(switch => switch.joins(section, broken.section))
+  })
+}
+
+pub fn Grid.unrepaired_breaks(self) -> [Break] { @breaks }

@@ -1,0 +1,59 @@
+import ./sample {
+  after_storm, church, church_farm, church_orchard, dock, farm, farm_dock, mill, mill_church,
+  north_mill, orchard, south_dock,
+}
+
+test "a break blows the nearest fuse, or else the source's breaker" {
+  expect after_storm([orchard]).blown.keys() == [church_orchard]
+  expect after_storm([orchard]).circuit.dark_customers() == 5
+  expect after_storm([farm]).blown.keys() == [north_mill]
+  expect after_storm([farm]).circuit.dark_customers() == 425
+}
+
+test "a break beyond another shows only when the power comes back" {
+  var grid = after_storm(each([orchard, mill], [mill, orchard]))
+  expect grid.blown.keys() == [north_mill]
+
+  grid.repair(mill)
+  expect not grid.close(north_mill, [])
+  expect grid.blown.keys() == [church_orchard] and grid.circuit.dark_customers() == 5
+}
+
+test "isolating a break lets the rest of its feeder come back" {
+  var grid = after_storm([church])
+  grid.open(mill_church)
+  expect grid.close(north_mill, [])
+  expect grid.blown.is_empty() and grid.circuit.dark_customers() == 125
+}
+
+test "feeding a break through a spare connection blacks out the neighbors" {
+  var grid = after_storm([farm])
+  grid.open(church_farm)
+  expect not grid.close(farm_dock, [])
+  expect grid.blown.has(south_dock) and grid.circuit.dark_customers() == 625
+}
+
+test "a patrol finds only what's on its own section" {
+  var grid = after_storm([farm, church])
+  grid.patrol(farm)
+  grid.patrol(mill)
+  expect grid.finding(farm) == :broken(60) and grid.finding(mill) == :clear
+  expect grid.finding(church) == :unknown
+
+  grid.repair(farm)
+  expect grid.finding(farm) == :repaired
+}
+
+test "the town isn't restored until the last repair is switched on" {
+  var grid = after_storm([orchard])
+  grid.repair(orchard)
+  expect not grid.is_restored()
+  expect grid.close(church_orchard, [])
+  expect grid.is_restored()
+}
+
+test "a break can be seen from the sections next to it, even across an open switch" {
+  grid = after_storm([farm])
+  expect [mill, church, farm, orchard, dock].filter(section => grid.has_break_near(section))
+    == [church, farm, dock]
+}
