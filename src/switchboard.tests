@@ -1,0 +1,29 @@
+import ./sample { after_storm, church, farm, mill, north_mill, orchard }
+
+test "larger sections call first, and those near a break report damage" {
+  grid = after_storm([farm])
+  var calls = Switchboard()
+  calls.take_calls(grid, 0, 5)
+  expect calls.latest.keys() == [mill]
+
+  calls.take_calls(grid, 5, 500)
+  expect calls.latest == Map.of_pairs([
+    (mill, Call { minute: 2, saw_damage: false }),
+    (church, Call { minute: 6, saw_damage: true }),
+    (farm, Call { minute: 30, saw_damage: true }),
+    (orchard, Call { minute: 60, saw_damage: false }),
+  ])
+}
+
+test "a section calls again in a second outage, and not about one that's over" {
+  var grid = after_storm([farm]), calls = Switchboard()
+  calls.take_calls(grid, 0, 10)
+  grid.repair(farm)
+  expect grid.close(north_mill, [])
+  calls.take_calls(grid, 10, 100)
+  expect not calls.latest.has(farm)
+
+  grid.open(north_mill)
+  calls.take_calls(grid, 100, 110)
+  expect calls.latest.get(church) == Call { minute: 106, saw_damage: false }
+}
