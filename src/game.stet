@@ -1,26 +1,79 @@
 // A drill as it's played. This has no clock of its own, and is told what minute it is.
 import server/store
+import ./circuit { Hazard }
+import ./crew { Assignment, Crew, Job, Task, patrol_minutes, switching_minutes }
 import ./grid { Grid }
+import ./network { Name, PlaceId, Point }
 import ./switchboard { Switchboard }
+
+const max_jobs = 2000
+
+// A position in a Game's list of crews.
+pub type CrewId = Size
+
+pub type Refusal = not_isolated | no_break_found | unsafe(Hazard)
+
+// A job is `dropped` when one that was ahead of it is refused.
+pub type Outcome = done | found_break | found_nothing | blew_fuse | refused(Refusal) | dropped
+
+// How a job ended.
+pub data Report { minute: Size, crew: CrewId, job: Job, outcome: Outcome }
+
+pub type OrderError = game_over | too_many_jobs
 
 // `minute` is the time since the storm, and `dark_minutes` is the total that customers have spent
 // without power.
 pub type Game {
   pub readonly grid: Grid,
+  pub readonly crews: List<Crew>,
   pub readonly calls: Switchboard = Switchboard(),
+  pub readonly reports: List<Report> = [],
   pub readonly minute: Size = 0,
   pub readonly dark_minutes: Size = 0,
+  job_count: Size = 0,
 }
+  // A section that a crew holds is isolated from every source, from the first minute to the last.
+  claim every crew in @crews {
+    if crew.held_section() is some(section) { @grid.circuit.is_isolated(section) }
+  }
+
+  // Only the passing of time changes the total.
+  claim every method except [advance_to, wait_until] {
+    @minute == old @minute and @dark_minutes == old @dark_minutes
+  }
 
 pub Game is store.Row
 
-pub fn Game.new(take grid: Grid) -> Game { Game { grid } }
+pub fn Game.new(take grid: Grid, crews: [(Name, Point)]) -> Game {
+  Game { grid, crews: crews.map(((name, at)) => Crew { name, at }) }
+}
+
+// ## Orders
+
+// Adds a job to the end of a crew's queue, and returns its id. Whether it's safe is decided on
+// site, since the grid may change before the crew gets there.
+pub fn Game.order(edit self, crew: CrewId, task: Task) -> Size {
+  if @grid.is_restored() { fail OrderError.game_over }
+  if @job_count >= max_jobs { fail OrderError.too_many_jobs }
+
+  @job_count += 1
+  @crews[crew].queue.push(Job { id: @job_count, task })
+  if @crews[crew].current is none { @crews[crew].move_on(@grid.circuit.network, @minute) }
+  @job_count
+}
 
 // ## Time
 
 // Plays up to that minute, or until the town is restored, which ends the game.
 pub fn Game.advance_to(edit self, minute: Size) {
-  if @minute < minute and not @grid.is_restored() { @wait_until(minute) }
+  claim @minute >= old @minute and @dark_minutes >= old @dark_minutes
+  claim @minute == max(minute, old @minute) or @grid.is_restored()
+
+  while @minute < minute and not @grid.is_restored() {
+    next_due = @crews.filter_map(crew => crew.current?.until).min() else minute
+    @wait_until(min(next_due, minute))
+    for crew in 0..@crews.size { @act_if_due(crew) }
+  }
 }
 
 // Passes minutes in which the grid doesn't change.
@@ -35,3 +88,80 @@ fn Game.wait_until(edit self, minute: Size) {
   @dark_minutes += (minute - @minute) * @grid.circuit.dark_customers()
   @minute = minute
 }
+
+// ## Work
+
+fn Game.act_if_due(edit self, crew: CrewId) {
+  current = @crews[crew].current else return
+  if current.until > @minute { return }
+
+  {
+    match current.stage {
+      :traveling => @arrive(crew, current.job)
+      :working => @end_job(crew, current.job, @carry_out(current.job.task))
+    }
+  } catch refusal {
+    @end_job(crew, current.job, :refused(refusal))
+  }
+}
+
+// Starts work on the site, or fails with a Refusal.
+fn Game.arrive(edit self, crew: CrewId, job: Job) {
+  @crews[crew].at = job.task.site(@grid.circuit.network)
+  minutes = match job.task {
+    :patrol(_) => patrol_minutes
+    :open(_) | :close(_) => switching_minutes
+    :repair(section) => @permit_repair(section)
+  }
+
+  @crews[crew].current = Assignment { job, stage: :working, until: @minute + minutes }
+}
+
+// Returns how long a repair will take, or fails with the reason why it can't begin.
+fn Game.permit_repair(self, section: PlaceId) -> Int {
+  if not @grid.circuit.is_isolated(section) { fail Refusal.not_isolated }
+  if @held_sections().has(section) { fail Refusal.unsafe(:held(section)) }
+
+  // A break that no patrol has found gets the same answer as no break, or this would reveal it.
+  :broken(minutes) = @grid.finding(section) else fail Refusal.no_break_found
+  minutes
+}
+
+// Makes the change that a task's work ends with, or fails with a Refusal.
+fn Game.carry_out(edit self, task: Task) -> Outcome {
+  match task {
+    :patrol(section) => {
+      @grid.patrol(section)
+      return if @grid.finding(section) is :broken(_) { :found_break } else { :found_nothing }
+    }
+    :close(switch) => {
+      stayed_on = @grid.close(switch, @held_sections()) catch hazard { fail Refusal.unsafe(hazard) }
+      if not stayed_on { return :blew_fuse }
+    }
+    :open(switch) => @grid.open(switch)
+    :repair(section) => @grid.repair(section)
+  }
+
+  :done
+}
+
+fn Game.end_job(edit self, crew: CrewId, job: Job, outcome: Outcome) {
+  @report(crew, job, outcome)
+
+  // The switching and repairs that come next may have counted on this step. Patrols are harmless.
+  if outcome is :refused(_) {
+    for later in @crews[crew].queue.filter(queued => queued.task is not :patrol(_)) {
+      @report(crew, later, :dropped)
+    }
+
+    @crews[crew].queue.retain(queued => queued.task is :patrol(_))
+  }
+
+  @crews[crew].move_on(@grid.circuit.network, @minute)
+}
+
+fn Game.report(edit self, crew: CrewId, job: Job, outcome: Outcome) {
+  @reports.push(Report { minute: @minute, crew, job, outcome })
+}
+
+fn Game.held_sections(self) -> List<PlaceId> { @crews.filter_map(crew => crew.held_section()) }

@@ -1,10 +1,108 @@
-import ./network { PlaceId }
-import ./sample { after_storm, farm }
+import ./sample {
+  after_storm, church, church_farm, church_orchard, dock, farm, farm_dock, mill, mill_church,
+  north_mill, orchard,
+}
 
-fn game_with(broken: [PlaceId]) -> Game { Game(after_storm(broken)) }
+const red = 0
+const blue = 1
+
+// Both crews start at the North source.
+fn game_with(broken: [PlaceId]) -> Game {
+  depot = Point { x: 0, y: 0 }
+  Game(after_storm(broken), [("Red", depot), ("Blue", depot)])
+}
+
+fn order_all(edit game: Game, crew: CrewId, tasks: [Task]) {
+  for task in tasks { _ = game.order(crew, task) }
+}
+
+fn outcomes(game: Game, crew: CrewId) -> List<Outcome> {
+  game.reports.filter(report => report.crew == crew).map(report => report.outcome)
+}
 
 test "each dark customer adds one a minute, and time never runs backward" {
   var game = game_with([farm])
   for minute in [1, 1, 7, 3] { game.advance_to(minute) }
   expect game.minute == 7 and game.dark_minutes == 7 * 425
+}
+
+test "jobs take travel and work time, and the game ends when the town is restored" {
+  var game = game_with([farm])
+  order_all(edit game, red, [:patrol(farm), :repair(farm), :close(north_mill)])
+  game.advance_to(1000)
+  expect outcomes(game, red) == [:found_break, :done, :done]
+  expect game.reports.map(report => report.minute) == [31 + 10, 41 + 1 + 60, 102 + 26 + 5]
+  expect game.minute == 133 and game.dark_minutes == 133 * 425
+  expect game.order(red, :patrol(mill)) fails OrderError.game_over
+}
+
+test "isolating the break first saves most of the dark minutes" {
+  var game = game_with([farm])
+  order_all(edit game, red, [:patrol(farm), :repair(farm), :close(church_farm)])
+  order_all(edit game, blue, [:open(church_farm), :close(north_mill)])
+  game.advance_to(1000)
+  expect game.grid.is_restored() and game.dark_minutes == 57 * 405 + 113 * 20
+}
+
+test "a repair doesn't begin on a live section" {
+  var game = game_with([orchard])
+  order_all(edit game, red, [:repair(mill)])
+  game.advance_to(11)
+  expect outcomes(game, red) == [:refused(:not_isolated)]
+}
+
+test "a section can't be switched on while a crew holds it" {
+  var game = game_with([farm])
+  order_all(edit game, red, [:patrol(farm), :repair(farm)])
+  game.advance_to(42)
+  expect game.held_sections() == [farm]
+
+  order_all(edit game, blue, [:close(each(north_mill, farm_dock))])
+  game.advance_to(101)
+  expect outcomes(game, blue) == [:refused(:unsafe(:held(farm)))]
+
+  game.advance_to(102)
+  expect game.held_sections().is_empty()
+}
+
+test "only one crew holds a section" {
+  var game = game_with([farm])
+  for crew in [blue, red] { order_all(edit game, crew, [:patrol(farm), :repair(farm)]) }
+  game.advance_to(200)
+  expect outcomes(game, red) == [:found_break, :done]
+  expect outcomes(game, blue) == [:found_break, :refused(:unsafe(:held(farm)))]
+}
+
+test "ordering a repair doesn't reveal a break that no patrol has found" {
+  var game = game_with([each(farm, church)])
+  order_all(edit game, red, [:repair(farm)])
+  game.advance_to(31)
+  expect outcomes(game, red) == [:refused(:no_break_found)]
+}
+
+test "a refusal drops the crew's later switching and repairs, but not its patrols" {
+  var game = game_with([mill])
+  order_all(edit game, red, [
+    :open(mill_church),
+    :close(farm_dock),
+    :open(church_orchard),
+    :patrol(orchard),
+    :repair(mill),
+  ])
+  game.advance_to(1000)
+  expect outcomes(game, red)
+    == [:done, :refused(:unsafe(:overload(dock))), :dropped, :dropped, :found_nothing]
+}
+
+test "closing onto a break blows the fuse again" {
+  var game = game_with([farm])
+  order_all(edit game, red, [:close(north_mill)])
+  game.advance_to(20)
+  expect outcomes(game, red) == [:blew_fuse] and game.dark_minutes == 20 * 425
+}
+
+test "a game takes at most 2,000 jobs" {
+  var game = game_with([farm])
+  order_all(edit game, red, List.filled(2000, Task.patrol(mill)))
+  expect game.order(blue, :patrol(mill)) fails OrderError.too_many_jobs
 }
