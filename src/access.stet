@@ -2,9 +2,9 @@
 part of state
 
 // Saves a new drill, whose trainer is the caller, and returns its id.
-pub fn State.add_drill(edit self, edit tx: Tx, take title: Title) -> Text {
+pub fn State.add_drill(edit self, edit tx: Tx, take title: Title, take game: Game) -> Text {
   id = tx.new_id()
-  @drills.insert(id, Drill { title, trainer_id: tx.user_id })
+  @drills.insert(id, Drill { title, trainer_id: tx.user_id, game })
   id
 }
 

@@ -2,19 +2,20 @@
 import json { Json }
 import server/http { Created, Reply, Request, Response, SignedIn }
 import server/verbs { Verbs }
-import ./state { database, Title }
+import ./scenario { Scenario }
+import ./state { database }
 
 pub fn add_routes(edit router: http.Router<Text>) {
-  router.write("POST /drills", create)
+  router.with(http.Options { max_body: 1 << 20 }, group => group.write("POST /drills", create))
   router.read("GET /drills", list)
 }
 
-data NewDrill is Json { title: Title }
 data DrillId is Json { id: Text }
 
-fn create(caller: SignedIn<Text>, request: Request, new: NewDrill) -> Response {
+fn create(caller: SignedIn<Text>, request: Request, scenario: Scenario) -> Response {
+  game = scenario.new_game()
   database.write(request, caller, (state, tx) => {
-    Created(DrillId { id: state.add_drill(edit tx, new.title) }).respond()
+    Created(DrillId { id: state.add_drill(edit tx, scenario.title, game) }).respond()
   })
 }
 

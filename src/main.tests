@@ -1,9 +1,12 @@
 // These tests run the real server on a simulated network, disk and clock.
+import json
 import tasks
 import server/access_test { Customer }
 import server/request_search
 import server/scenarios { Reply, TestClient, anonymous, as_user, day, kill, start, wait }
 import server/two_worlds
+import ./network { Point }
+import ./scenario { NewBreak, NewCrew, NewSection, NewSource, NewSwitch, Scenario }
 
 fn with_server(scenario: fn()) { scenarios.run(main, scenario) }
 
@@ -16,10 +19,31 @@ fn log_in(name: Str) -> TestClient {
     .with_login(anonymous().post("/login", "name={name}&password={name}+password", :form))
 }
 
-const new_drill = `{"title":"Storm"}`
+// North feeds Mill and then Farm, which is broken. South has a spare connection to Farm.
+fn hamlet(title: Str = "Storm") -> Text {
+  (west, middle, east) = (Point { x: 0, y: 0 }, Point { x: 2, y: 0 }, Point { x: 4, y: 0 })
+  json.encode(Scenario {
+    title,
+    sources: [
+      NewSource { name: "North", at: west, capacity_kw: 500 },
+      NewSource { name: "South", at: east, capacity_kw: 50 },
+    ],
+    sections: [
+      NewSection { name: "Mill", at: middle, customers: 100, demand_kw: 200, capacity_kw: 500 },
+      NewSection { name: "Farm", at: east, customers: 20, demand_kw: 40, capacity_kw: 500 },
+    ],
+    switches: [
+      NewSwitch { name: "A", from: "North", to: "Mill" },
+      NewSwitch { name: "B", from: "Mill", to: "Farm" },
+      NewSwitch { name: "C", from: "South", to: "Farm", kind: :spare },
+    ],
+    crews: [NewCrew { name: "Red", at: west }, NewCrew { name: "Blue", at: west }],
+    breaks: [NewBreak { section: "Farm", repair_minutes: 60 }],
+  })
+}
 
 fn post_drill(client: TestClient, key: Int) -> Reply {
-  client.with_header("idempotency-key", "key-{key}").post("/drills", new_drill)
+  client.with_header("idempotency-key", "key-{key}").post("/drills", hamlet())
 }
 
 test "whatever fails, a retry gets the drill that was acknowledged" with scenarios {
@@ -39,6 +63,7 @@ test "whatever fails, a retry gets the drill that was acknowledged" with scenari
 // The next three tests find each route by themselves, starting from the requests that this sends.
 fn set_up_customer(name: Str) -> Customer {
   (owner, spare) = (sign_up(name), log_in(name))
+  expect owner.post("/drills", hamlet(name)).status() == 201
   Customer { people: [owner], leavers: [(spare, spare.new_request("POST", "/logout", ""))] }
 }
 
@@ -62,7 +87,7 @@ test "nobody else can tell that Ann has a drill" with scenarios {
     _ = worlds.secretly(
       owner: ann,
       outsiders: [bo, anonymous()],
-      () => ann.post("/drills", new_drill),
+      () => ann.post("/drills", hamlet()),
     )
   })
 }

@@ -5,13 +5,12 @@ part access
 import server/http
 import server/saved_state { Tx }
 import server/store
+import ./game { Game }
+import ./scenario { Title }
 
 const max_drills_per_trainer = 100
 
-pub type Title = Text
-  where not it.is_blank() and it.char_count() <= 100, "must have 1 to 100 characters"
-
-pub data Drill { title: Title, trainer_id: Text }
+pub data Drill { title: Title, trainer_id: Text, game: Game }
 
 pub data DrillIndexes { trainer: store.Index<Text> }
 

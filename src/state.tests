@@ -1,9 +1,15 @@
 // These tests break each rule in `State.rules` on purpose. The routes never do, so nothing else
 // would notice if a rule were weakened or removed.
 
+import ./sample
+
+fn anns_drill() -> Drill {
+  Drill { title: "Storm", trainer_id: "ann", game: Game(sample.after_storm([sample.farm]), []) }
+}
+
 fn with_anns_drill() -> State {
   var state = State {}
-  state.drills.insert("storm", Drill { title: "Storm", trainer_id: "ann" })
+  state.drills.insert("storm", anns_drill())
   state
 }
 
@@ -16,9 +22,7 @@ fn is_allowed(user_id: Str, make_edit: fn(edit State)) -> Bool {
 }
 
 fn add_drills(edit state: State, count: Int) {
-  for i in 0..count {
-    state.drills.insert("{i}", Drill { title: "More", trainer_id: "ann" })
-  }
+  for i in 0..count { state.drills.insert("{i}", anns_drill()) }
 }
 
 test "only its trainer can change a drill" {

@@ -10,6 +10,8 @@ data Login is Json { name: Text, password: Text }
 data Joined is Json { token: Text }
 data DrillId is Json { id: Text }
 
+const frostford: Str = embed "../towns/frostford.json"
+
 // Starts the server, and waits until it says that it's ready.
 fn start() -> exec.Child {
   program = settings.program("PROGRAM") else panic("PROGRAM isn't set")
@@ -26,7 +28,7 @@ fn main() {
   login = Login { name: "ann", password: "a long password" }
   token = api.post_json<Joined>("/join", json.encode(login)).token
   api.auth = web.bearer_from_secret(copy token, url)
-  _ = api.post_json<DrillId>("/drills", `{"title":"Storm"}`)
+  _ = api.post_json<DrillId>("/drills", frostford)
 
   // On Windows, :term is a kill.
   stopped = exec.stop(server, :term, 10s)
