@@ -1,23 +1,76 @@
-// Who may do what. Routes read and change drills only through these functions.
+// Routes read and change drills only through these functions, which check the caller's role.
 part of state
 
+// Someone who isn't in the drill gets 404, as if it didn't exist.
+fn State.permit(self, member: Str, id: Str, action: Action) {
+  claim succeeds == (@seats.row((id, member)) is some(seat) and seat.role.may(action))
+
+  seat = error.found(@seats.get((id, member)))
+  if not seat.role.may(action) {
+    fail error.forbidden("your role in this drill doesn't allow that", code: "wrong_role")
+  }
+}
+
+// ## Reading
+
+pub fn State.drill_for(self, caller: SignedIn<Text>, id: Str, action: Action) -> Drill {
+  @permit(caller.id, id, action)
+  @drills.get(id) else panic("a drill's seats are deleted with it")
+}
+
+pub fn State.seats_in(self, caller: SignedIn<Text>, id: Str) -> List<Seat> {
+  @permit(caller.id, id, :look)
+  @seats.all().under(id).values()
+}
+
+// Returns one page of the ids and titles of the caller's drills, newest first.
+pub fn State.list_drills(self, caller: SignedIn<Text>, cursor: Str) -> store.Page<(Text, Title)> {
+  @seats
+    .all_with_key(it => it.member, caller.id)
+    .reversed().page<(Text, Title)>(cursor, 50, ((id, _), _) => {
+      (id, @drills.read(id, drill => drill.title) else panic("a drill's seats are deleted with it"))
+    })
+}
+
+// ## Changing
+
 // Saves a new drill, whose trainer is the caller, and returns its id.
-pub fn State.add_drill(edit self, edit tx: Tx, take title: Title, take game: Game) -> Text {
+pub fn State.add_drill(edit self, edit tx: Tx, take drill: Drill) -> Text {
+  trainer = error.found(tx.members.get(tx.user_id))
   id = tx.new_id()
-  @drills.insert(id, Drill { title, trainer_id: tx.user_id, game })
+  @drills.insert(id, drill)
+  @seats.insert((id, tx.user_id), Seat { name: trainer.name, role: :trainer })
   id
 }
 
-// Returns one page of the caller's drills. `to_item` is given each one's id and row.
-pub fn State.list_drills<T: Owned>(
-  self,
-  caller: http.SignedIn<Text>,
-  cursor: Str,
-  to_item: fn(Str, Drill) -> T,
-) -> store.Page<T> {
-  @drills.all_with_key(it => it.trainer, caller.id).page<T>(
-    cursor,
-    20,
-    (id, drill) => to_item(id, drill),
-  )
+pub fn State.remove_drill(edit self, tx: Tx, id: Str) {
+  @permit(tx.user_id, id, :supervise)
+  @erase_drill(id)
+}
+
+// Adds a player, or changes their role.
+pub fn State.seat_player(edit self, tx: Tx, id: Str, name: Str, take role: Role) {
+  require role is not :trainer
+
+  @permit(tx.user_id, id, :supervise)
+  member = error.found(tx.members.by_name(name))
+  @refuse_if_trainer(id, member.id)
+  @seats.put((id, member.id), Seat { name: member.name, role })
+}
+
+// A player may leave, and the trainer may remove any of them.
+pub fn State.remove_player(edit self, tx: Tx, id: Str, name: Str) {
+  member_id = tx.members.by_name(name)?.id
+  @permit(tx.user_id, id, if member_id == tx.user_id { :look } else { :supervise })
+  key = (id, error.found(member_id))
+  if not @seats.has(key) { fail error.not_found() }
+  @refuse_if_trainer(id, key.1)
+  @seats.remove(key)
+}
+
+// A drill without its trainer could never be deleted.
+fn State.refuse_if_trainer(self, id: Str, member: Str) {
+  if @seats.get((id, member))?.role == :trainer {
+    fail error.conflict("a trainer keeps that role until they delete the drill", code: "is_trainer")
+  }
 }

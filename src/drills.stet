@@ -3,19 +3,20 @@ import json { Json }
 import server/http { Created, Reply, Request, Response, SignedIn }
 import server/verbs { Verbs }
 import ./scenario { Scenario }
-import ./state { database }
+import ./state { database, Drill }
 
 pub fn add_routes(edit router: http.Router<Text>) {
   router.with(http.Options { max_body: 1 << 20 }, group => group.write("POST /drills", create))
   router.read("GET /drills", list)
+  router.write("DELETE /drills/:id", delete)
 }
 
 data DrillId is Json { id: Text }
 
 fn create(caller: SignedIn<Text>, request: Request, scenario: Scenario) -> Response {
-  game = scenario.new_game()
+  drill = Drill { title: scenario.title, game: scenario.new_game() }
   database.write(request, caller, (state, tx) => {
-    Created(DrillId { id: state.add_drill(edit tx, scenario.title, game) }).respond()
+    Created(DrillId { id: state.add_drill(edit tx, drill) }).respond()
   })
 }
 
@@ -25,7 +26,14 @@ data Listing is Json { drills: List<Listed>, next: Text? }
 
 fn list(caller: SignedIn<Text>, request: Request, cursor: Cursor) -> Listing {
   database.read(request, state => {
-    page = state.list_drills(caller, cursor.from, (id, drill) => Listed { id, title: drill.title })
-    Listing { drills: page.items, next: page.next }
+    page = state.list_drills(caller, cursor.from)
+    Listing { drills: page.items.map(((id, title)) => Listed { id, title }), next: page.next }
+  })
+}
+
+fn delete(caller: SignedIn<Text>, request: Request, id: Str) -> Response {
+  database.write(request, caller, (state, tx) => {
+    state.remove_drill(tx, id)
+    http.empty(204)
   })
 }

@@ -48,6 +48,8 @@ pub fn Game.new(take grid: Grid, crews: [(Name, Point)]) -> Game {
   Game { grid, crews: crews.map(((name, at)) => Crew { name, at }) }
 }
 
+pub fn Game.find_crew(self, name: Str) -> CrewId? { @crews.find_where(crew => crew.name == name) }
+
 // ## Orders
 
 // Adds a job to the end of a crew's queue, and returns its id. Whether it's safe is decided on

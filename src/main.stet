@@ -11,11 +11,13 @@ import server/members
 import server/saved_state
 import ./accounts
 import ./drills
+import ./players
 import ./state { database }
 
 fn add_routes(edit router: http.Router<Text>) {
   accounts.add_routes(edit router)
   drills.add_routes(edit router)
+  players.add_routes(edit router)
   router.health("/healthz", () => true)
 }
 

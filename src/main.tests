@@ -60,17 +60,72 @@ test "whatever fails, a retry gets the drill that was acknowledged" with scenari
   })
 }
 
+// A drill on the hamlet, with a person in each role. The leader has the Red crew.
+data Team { path: Text, trainer: TestClient, dispatcher: TestClient, leader: TestClient }
+
+const as_dispatcher = `{"role":"dispatcher"}`
+const as_red_leader = `{"role":"crew_leader","crews":["Red"]}`
+
+fn new_team(name: Str = "ann") -> Team {
+  (trainer, dispatcher, leader) = (sign_up(name), sign_up("{name}_desk"), sign_up("{name}_red"))
+  path = "/drills/{trainer.post("/drills", hamlet(name)).text_at("id")}"
+  expect trainer.put("{path}/players/{name}_desk", as_dispatcher).status() == 204
+  expect trainer.put("{path}/players/{name}_red", as_red_leader).status() == 204
+  Team { path, trainer, dispatcher, leader }
+}
+
+test "the trainer chooses the players, and a player may leave" with scenarios {
+  with_server(() => {
+    Team { path, trainer, dispatcher, leader } = new_team()
+    expect leader.get("{path}/players")
+      .contains(`{"name":"ann_red","role":"crew_leader","crews":["Red"]}`)
+    expect dispatcher.put("{path}/players/ann_desk", as_red_leader).status() == 403
+    expect dispatcher.delete("{path}/players/ann_red").status() == 403
+    expect trainer.put("{path}/players/nobody", as_dispatcher).status() == 404
+    expect trainer.put("{path}/players/ann_red", as_red_leader.replace("Red", "Pink")).status()
+      == 400
+    expect trainer.put("{path}/players/ann_red", `{"role":"crew_leader"}`).status() == 400
+    expect trainer.put("{path}/players/ann", as_dispatcher).status() == 409
+    expect trainer.delete("{path}/players/ann").status() == 409
+
+    expect leader.delete("{path}/players/ann_red").status() == 204
+    expect leader.get("{path}/players").status() == 404
+    expect trainer.get("{path}/players").int_at("players.size") == 2
+  })
+}
+
+test "only the trainer deletes a drill, and then it's gone for everyone" with scenarios {
+  with_server(() => {
+    Team { path, trainer, dispatcher, .. } = new_team()
+    expect dispatcher.delete(path).status() == 403
+    expect dispatcher.get("/drills").text_at("drills.0.title") == "ann"
+    expect trainer.delete(path).status() == 204
+    expect dispatcher.get("/drills").int_at("drills.size") == 0
+  })
+}
+
 // The next three tests find each route by themselves, starting from the requests that this sends.
 fn set_up_customer(name: Str) -> Customer {
-  (owner, spare) = (sign_up(name), log_in(name))
-  expect owner.post("/drills", hamlet(name)).status() == 201
-  Customer { people: [owner], leavers: [(spare, spare.new_request("POST", "/logout", ""))] }
+  Team { path, trainer, dispatcher, leader } = new_team(name)
+  (spare, second_session) = (sign_up("{name}_spare"), log_in(name))
+  expect trainer.put("{path}/players/{name}_spare", as_dispatcher).status() == 204
+  Customer {
+    people: [trainer, dispatcher, leader],
+    leavers: [
+      (spare, trainer.new_request("DELETE", "{path}/players/{name}_spare", "")),
+      (second_session, second_session.new_request("POST", "/logout", "")),
+    ],
+  }
 }
 
 // This fails if one customer can see or change another's data.
 test "each route keeps customers apart" with scenarios {
   set_time_limit(5m)
-  access_test.run(with_server, set_up_customer)
+
+  // A trainer may seat any member in the trainer's own drill, which is how teams are formed.
+  access_test.run(with_server, set_up_customer, [
+    :shared_input("PUT /drills/:id/players/:name", "name"),
+  ])
 }
 
 // This sends thousands of generated requests, and fails if one breaks a rule in state.stet, causes

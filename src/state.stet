@@ -2,31 +2,51 @@
 // routes reach them only through access.stet, which asks who is calling.
 part access
 
-import server/http
+import error
+import server/http { SignedIn }
 import server/saved_state { Tx }
 import server/store
 import ./game { Game }
+import ./roles { Action, Role }
 import ./scenario { Title }
 
 const max_drills_per_trainer = 100
+const max_seats_per_drill = 100
 
-pub data Drill { title: Title, trainer_id: Text, game: Game }
+pub data Drill { title: Title, game: Game }
 
-pub data DrillIndexes { trainer: store.Index<Text> }
+// A member's place in a drill. The trainer has one too.
+pub data Seat { name: Text, role: Role }
 
-pub DrillIndexes is store.Indexes<Text, Drill> {
-  fn add_keys(edit self, _id: Text, drill: Drill) { @trainer.add(drill.trainer_id) }
+pub data SeatIndexes { member: store.Index<Text>, trainer: store.Index<Text> }
+
+pub SeatIndexes is store.Indexes<(Text, Text), Seat> {
+  fn add_keys(edit self, key: (Text, Text), seat: Seat) {
+    @member.add(key.1)
+    if seat.role is :trainer { @trainer.add(key.1) }
+  }
 }
 
-pub type State { drills: store.Table<Text, Drill, store.InMemory, DrillIndexes> = store.Table() }
+pub type State {
+  drills: store.Table<Text, Drill> = store.Table(),
+  // by the drill's id and the member's
+  seats: store.Table<(Text, Text), Seat, store.InMemory, SeatIndexes> = store.Table(),
+}
+
 pub State is store.Tables
 
 pub const database = saved_state.Database<State>.new()
 
-// Deletes a removed member's drills. The library calls it as that member.
+// Deletes a removed member's seats, and the drills that they train. The library calls it as them.
 pub fn State.remove_member(edit self, edit tx: Tx, _member_id: Str) {
-  State { drills: _ } = self  // A new table won't compile until it's listed here.
-  for id in @drills.all_with_key(it => it.trainer, tx.user_id).keys() { @drills.remove(id) }
+  State { drills: _, seats: _ } = self  // A new table won't compile until it's listed here.
+  for (id, _) in @seats.all_with_key(it => it.trainer, tx.user_id).keys() { @erase_drill(id) }
+  for key in @seats.all_with_key(it => it.member, tx.user_id).keys() { @seats.remove(key) }
+}
+
+fn State.erase_drill(edit self, id: Str) {
+  @drills.remove(id)
+  _ = @seats.remove_range(:under(id))
 }
 
 pub State is saved_state.Stored {
@@ -34,15 +54,43 @@ pub State is saved_state.Stored {
 
   // This runs after every change, whichever route made it. If a rule is broken, nothing is saved.
   fn rules(before: State, after: State, edit tx: Tx) {
-    State { drills } = after
+    State { drills, seats } = after
 
-    only_own = drills.all_old_rows(before.drills, drill => drill.trainer_id == tx.user_id)
-    tx.guard_rule("only its trainer can change a drill", only_own)
+    by_players = drills.all_changes(
+      before.drills,
+      (id, was, _) => was is none or before.seats.has((id, tx.user_id)),
+    )
+    tx.guard_rule("only the people in a drill can change it", by_players)
+
+    by_trainer = seats.all_changes(before.seats, ((id, member), _, seat) => {
+      is_leaving = member == tx.user_id and seat is none
+      is_founding = member == tx.user_id and not before.drills.has(id)
+      is_leaving or is_founding or before.seats.get((id, tx.user_id))?.role == :trainer
+    })
+
+    tx.guard_rule("only the trainer chooses the players", by_trainer)
+
+    only_forward = drills.all_changes(before.drills, (_, was, now) => {
+      (some(earlier), some(later)) = (was, now) else return true
+      later.game.minute >= earlier.game.minute
+        and later.game.dark_minutes >= earlier.game.dark_minutes
+    })
+
+    tx.guard_rule("a drill's minutes are never taken back", only_forward)
 
     tx.guard_rule(
       "a trainer has a limited number of drills",
-      drills.count_by(it => it.trainer, tx.user_id) <= max_drills_per_trainer,
+      seats.count_by(it => it.trainer, tx.user_id) <= max_drills_per_trainer,
       message: "You have too many drills. Delete one first.",
+    )
+
+    tx.guard_rule(
+      "a drill has a limited number of players",
+      seats.all_changes(
+        before.seats,
+        ((id, _), _, _) => seats.count_under(id) <= max_seats_per_drill,
+      ),
+      message: "This drill has too many players.",
     )
   }
 }

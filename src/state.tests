@@ -1,15 +1,23 @@
 // These tests break each rule in `State.rules` on purpose. The routes never do, so nothing else
 // would notice if a rule were weakened or removed.
-
 import ./sample
 
-fn anns_drill() -> Drill {
-  Drill { title: "Storm", trainer_id: "ann", game: Game(sample.after_storm([sample.farm]), []) }
+fn drill_at(minute: Size) -> Drill {
+  var game = Game(sample.after_storm([sample.farm]), [])
+  game.advance_to(minute)
+  Drill { title: "Storm", game }
 }
 
+fn seat(edit state: State, id: Str, member: Str, role: Role) {
+  state.seats.put((id, member), Seat { name: member, role })
+}
+
+// Ann trains a drill in which Bo is a dispatcher.
 fn with_anns_drill() -> State {
   var state = State {}
-  state.drills.insert("storm", anns_drill())
+  state.drills.insert("storm", drill_at(5))
+  seat(edit state, "storm", "ann", :trainer)
+  seat(edit state, "storm", "bo", :dispatcher)
   state
 }
 
@@ -21,23 +29,46 @@ fn is_allowed(user_id: Str, make_edit: fn(edit State)) -> Bool {
   tx.broken_rule is none
 }
 
-fn add_drills(edit state: State, count: Int) {
-  for i in 0..count { state.drills.insert("{i}", anns_drill()) }
+test "only the people in a drill can change it" {
+  expect is_allowed("bo", state => state.drills.put("storm", drill_at(6)))
+  expect not is_allowed("cy", state => state.drills.put("storm", drill_at(6)))
+  expect not is_allowed("cy", state => state.drills.remove("storm"))
 }
 
-test "only its trainer can change a drill" {
-  expect is_allowed("ann", state => state.drills.remove("storm"))
-  expect not is_allowed("bo", state => state.drills.remove("storm"))
+test "only the trainer chooses the players" {
+  expect is_allowed("ann", state => seat(edit state, "storm", "cy", :dispatcher))
+  expect is_allowed("bo", state => state.seats.remove(("storm", "bo")))
+  expect not is_allowed("bo", state => seat(edit state, "storm", "bo", :trainer))
+  expect not is_allowed("bo", state => state.erase_drill("storm"))
+  expect not is_allowed("cy", state => seat(edit state, "storm", "cy", :dispatcher))
+}
+
+test "a drill's minutes are never taken back" {
+  expect not is_allowed("ann", state => state.drills.put("storm", drill_at(4)))
 }
 
 test "a trainer has at most 100 drills" {
-  expect is_allowed("ann", state => add_drills(edit state, 99))
-  expect not is_allowed("ann", state => add_drills(edit state, 100))
+  expect is_allowed("ann", state => for i in 1..100 { seat(edit state, "{i}", "ann", :trainer) })
+  expect not is_allowed(
+    "ann",
+    state => for i in 1..101 { seat(edit state, "{i}", "ann", :trainer) },
+  )
 }
 
-test "a removed member's drills are deleted, and nobody else's are" {
-  member = each("ann", "bo")
+test "a drill has at most 100 people" {
+  expect is_allowed(
+    "ann",
+    state => for i in 2..100 { seat(edit state, "storm", "{i}", :dispatcher) },
+  )
+  expect not is_allowed(
+    "ann",
+    state => for i in 2..101 { seat(edit state, "storm", "{i}", :dispatcher) },
+  )
+}
+
+test "a removed member's seats and drills are deleted, and nobody else's are" {
+  (member, drills_left, seats_left) = each(("ann", 0, 0), ("bo", 1, 1), ("cy", 1, 2))
   var state = with_anns_drill(), tx = saved_state.fake_tx(member, Moment.epoch())
   state.remove_member(edit tx, member)
-  expect state.drills.has("storm") == (member == "bo")
+  expect state.drills.size() == drills_left and state.seats.size() == seats_left
 }

@@ -1,0 +1,25 @@
+// What each person in a drill may do.
+import ./crew { Task }
+import ./game { CrewId }
+
+pub type Role = trainer | dispatcher | crew_leader(List<CrewId>)
+
+// To `supervise` is to run the clock, choose the players, see the hidden breaks or delete the
+// drill.
+pub type Action = look | supervise | order(CrewId, Task)
+
+pub fn Role.may(self, action: Action) -> Bool {
+  claim if action is :supervise { result == (self is :trainer) }
+
+  // Nobody but the trainer sends a crew to switch or repair unless they lead it.
+  claim if result and action is :order(crew, task) and task is not :patrol(_) {
+    self is :trainer or (self is :crew_leader(crews) and crews.has(crew))
+  }
+
+  match (self, action) {
+    (:trainer, _) | (_, :look) => true
+    (_, :supervise) => false
+    (:dispatcher, :order(_, task)) => task is :patrol(_)
+    (:crew_leader(crews), :order(crew, task)) => crews.has(crew) and task is not :patrol(_)
+  }
+}
