@@ -43,6 +43,20 @@ pub fn State.add_drill(edit self, edit tx: Tx, take drill: Drill) -> Text {
   id
 }
 
+pub fn State.change_drill<R: Owned, E>(
+  edit self,
+  tx: Tx,
+  id: Str,
+  action: Action,
+  change: fn(edit Drill) -> R fails E,
+) -> R {
+  @permit(tx.user_id, id, action)
+  var drill = @drills.get(id) else panic("a drill's seats are deleted with it")
+  answer = change(edit drill)
+  @drills.put(id, drill)
+  answer
+}
+
 pub fn State.remove_drill(edit self, tx: Tx, id: Str) {
   @permit(tx.user_id, id, :supervise)
   @erase_drill(id)

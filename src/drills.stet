@@ -2,12 +2,14 @@
 import json { Json }
 import server/http { Created, Reply, Request, Response, SignedIn }
 import server/verbs { Verbs }
+import ./board { Board }
 import ./scenario { Scenario }
 import ./state { database, Drill }
 
 pub fn add_routes(edit router: http.Router<Text>) {
   router.with(http.Options { max_body: 1 << 20 }, group => group.write("POST /drills", create))
   router.read("GET /drills", list)
+  router.read("GET /drills/:id", show)
   router.write("DELETE /drills/:id", delete)
 }
 
@@ -29,6 +31,10 @@ fn list(caller: SignedIn<Text>, request: Request, cursor: Cursor) -> Listing {
     page = state.list_drills(caller, cursor.from)
     Listing { drills: page.items.map(((id, title)) => Listed { id, title }), next: page.next }
   })
+}
+
+fn show(caller: SignedIn<Text>, request: Request, id: Str) -> Board {
+  database.read(request, state => Board(state.drill_for(caller, id, :look)))
 }
 
 fn delete(caller: SignedIn<Text>, request: Request, id: Str) -> Response {

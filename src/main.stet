@@ -13,11 +13,13 @@ import ./accounts
 import ./drills
 import ./players
 import ./state { database }
+import ./trainer
 
 fn add_routes(edit router: http.Router<Text>) {
   accounts.add_routes(edit router)
   drills.add_routes(edit router)
   players.add_routes(edit router)
+  trainer.add_routes(edit router)
   router.health("/healthz", () => true)
 }
 

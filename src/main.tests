@@ -104,6 +104,47 @@ test "only the trainer deletes a drill, and then it's gone for everyone" with sc
   })
 }
 
+test "a visit shows the outage, the calls so far and the total" with scenarios {
+  with_server(() => {
+    Team { path, trainer, dispatcher, .. } = new_team()
+    expect trainer.post("{path}/skip", `{"minutes":10}`).status() == 204
+
+    board = dispatcher.get(path)
+    expect board.int_at("dark_customers") == 120 and board.int_at("dark_minutes") == 1200
+    expect board.text_at("switches.0.position") == "blown"
+    expect board.json_at("sections.1.has_power") == "false"
+    expect board.text_at("sections.1.finding") == "unknown"
+    expect board.json_at("calls") == `[{"minute":6,"section":"Mill","saw_damage":true}]`
+  })
+}
+
+test "only the trainer skips time or sees the hidden breaks" with scenarios {
+  with_server(() => {
+    Team { path, trainer, dispatcher, leader } = new_team()
+    expect trainer.get("{path}/breaks").json_at("breaks")
+      == `[{"section":"Farm","repair_minutes":60}]`
+    for player in [dispatcher, leader] {
+      expect player.get("{path}/breaks").status() == 403
+      expect player.post("{path}/skip", `{"minutes":10}`).status() == 403
+    }
+  })
+}
+
+test "a player can't tell apart two breaks that cause the same outage and calls" with scenarios {
+  with_server(() => {
+    (ann, bo) = (sign_up("ann"), sign_up("bo"))
+    boards = [`"Farm","repair_minutes":60`, `"Mill","repair_minutes":7`].map(hidden => {
+      id = ann.post("/drills", hamlet().replace(`"Farm","repair_minutes":60`, hidden)).text_at("id")
+      expect ann.get("/drills/{id}/breaks").contains(hidden)
+      expect ann.put("/drills/{id}/players/bo", as_dispatcher).status() == 204
+      expect ann.post("/drills/{id}/skip", `{"minutes":90}`).status() == 204
+      bo.get("/drills/{id}")
+    })
+
+    expect boards[0].status() == 200 and boards[0].body == boards[1].body
+  })
+}
+
 // The next three tests find each route by themselves, starting from the requests that this sends.
 fn set_up_customer(name: Str) -> Customer {
   Team { path, trainer, dispatcher, leader } = new_team(name)

@@ -37,9 +37,13 @@ pub fn Switch.joins(self, a: PlaceId, b: PlaceId) -> Bool {
 pub data Network { places: List<Place>, switches: List<Switch> }
   where every switch in switches { switch.from < places.size and switch.to < places.size }
 
+pub fn Network.sources(self) -> List<PlaceId> { @place_ids().filter(id => @places[id].is_source) }
+
 pub fn Network.sections(self) -> List<PlaceId> {
-  List<PlaceId>.filled_by(@places.size, id => id).filter(id => not @places[id].is_source)
+  @place_ids().filter(id => not @places[id].is_source)
 }
+
+fn Network.place_ids(self) -> List<PlaceId> { List<PlaceId>.filled_by(@places.size, id => id) }
 
 pub fn Network.find_section(self, name: Str) -> PlaceId? {
   @places.find_where(place => not place.is_source and place.name == name)

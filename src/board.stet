@@ -1,0 +1,196 @@
+// What a visit to a drill shows. It's the same for every role, and has nothing that's still hidden.
+import json { Json }
+import ./crew { Crew, Job, Stage }
+import ./game { Game, Outcome, Refusal, Report }
+import ./network { Name, Network, PlaceId, Point, SwitchId, SwitchKind }
+import ./state { Drill }
+
+pub data Board {
+  title: Text,
+  minute: Int,
+  is_restored: Bool,
+  dark_customers: Int,
+  dark_minutes: Int,
+  sources: List<SourceView>,
+  sections: List<SectionView>,
+  switches: List<SwitchView>,
+  calls: List<CallView>,
+  crews: List<CrewView>,
+  reports: List<ReportView>,
+}
+
+pub Board is Json
+
+pub fn Board.new(drill: Drill) -> Board {
+  claim result.dark_minutes == drill.game.dark_minutes and result.minute == drill.game.minute
+
+  game = drill.game
+  network = game.grid.circuit.network
+  Board {
+    title: drill.title,
+    minute: game.minute,
+    is_restored: game.grid.is_restored(),
+    dark_customers: game.grid.circuit.dark_customers(),
+    dark_minutes: game.dark_minutes,
+    sources: network.sources().map(id => source_view(game, id)),
+    sections: network.sections().map(id => section_view(game, id)),
+    switches: List.filled_by(network.switches.size, id => switch_view(game, id)),
+    calls: call_views(game),
+    crews: game.crews.map(crew => crew_view(network, crew)),
+    reports: game.reports.map(report => report_view(game, report)),
+  }
+}
+
+// ## The network
+
+pub data SourceView { name: Name, at: Point, load_kw: Int, capacity_kw: Int }
+
+fn source_view(game: Game, id: PlaceId) -> SourceView {
+  source = game.grid.circuit.network.places[id]
+  SourceView {
+    name: source.name,
+    at: source.at,
+    load_kw: game.grid.circuit.loads[id],
+    capacity_kw: source.capacity_kw,
+  }
+}
+
+pub data SectionView {
+  name: Name,
+  at: Point,
+  customers: Int,
+  has_power: Bool,
+  demand_kw: Int,
+  load_kw: Int,
+  capacity_kw: Int,
+  finding: Text,
+  repair_minutes: Int?,
+  held_by: Name?,
+}
+
+fn section_view(game: Game, id: PlaceId) -> SectionView {
+  circuit = game.grid.circuit
+  section = circuit.network.places[id]
+  finding = game.grid.finding(id)
+  SectionView {
+    name: section.name,
+    at: section.at,
+    customers: section.customers,
+    has_power: not circuit.is_isolated(id),
+    demand_kw: section.demand_kw,
+    load_kw: circuit.loads[id],
+    capacity_kw: section.capacity_kw,
+    finding: match finding {
+      :unknown => "unknown"
+      :clear => "clear"
+      :broken(_) => "broken"
+      :repaired => "repaired"
+    },
+    repair_minutes: if finding is :broken(minutes) { minutes } else { none },
+    held_by: game.crews.first_where(crew => crew.held_section() == id)?.name,
+  }
+}
+
+pub type Position = closed | open | blown
+pub data SwitchView { name: Name, from: Name, to: Name, kind: SwitchKind, position: Position }
+
+fn switch_view(game: Game, id: SwitchId) -> SwitchView {
+  circuit = game.grid.circuit
+  switch = circuit.network.switches[id]
+  SwitchView {
+    name: switch.name,
+    from: circuit.network.places[switch.from].name,
+    to: circuit.network.places[switch.to].name,
+    kind: switch.kind,
+    position: if circuit.closed[id] {
+      :closed
+    } else if game.grid.blown.has(id) {
+      :blown
+    } else {
+      :open
+    },
+  }
+}
+
+// ## Calls
+
+pub data CallView { minute: Int, section: Name, saw_damage: Bool }
+
+fn call_views(game: Game) -> List<CallView> {
+  places = game.grid.circuit.network.places
+  game.calls.latest
+    .map((id, call) => CallView {
+      minute: call.minute,
+      section: places[id].name,
+      saw_damage: call.saw_damage,
+    })
+    .sorted_by(call => (call.minute, call.section[..]))
+}
+
+// ## Crews and their reports
+
+pub data JobView { id: Int, task: TaskKind, target: Name }
+pub type TaskKind = patrol | open | close | repair
+
+fn job_view(network: Network, job: Job) -> JobView {
+  id = job.id
+  match job.task {
+    :patrol(section) => JobView { id, task: :patrol, target: network.places[section].name }
+    :open(switch) => JobView { id, task: :open, target: network.switches[switch].name }
+    :close(switch) => JobView { id, task: :close, target: network.switches[switch].name }
+    :repair(section) => JobView { id, task: :repair, target: network.places[section].name }
+  }
+}
+
+pub data AssignmentView { job: JobView, stage: Stage, until: Int }
+pub data CrewView { name: Name, at: Point, current: AssignmentView?, queue: List<JobView> }
+
+fn crew_view(network: Network, crew: Crew) -> CrewView {
+  CrewView {
+    name: crew.name,
+    at: crew.at,
+    current: crew.current.map(current => AssignmentView {
+      job: job_view(network, current.job),
+      stage: current.stage,
+      until: current.until,
+    }),
+    queue: crew.queue.map(job => job_view(network, job)),
+  }
+}
+
+pub data ReportView { minute: Int, crew: Name, job: JobView, outcome: Text, refusal: RefusalView? }
+pub data RefusalView { reason: Text, place: Name? = none }
+
+fn report_view(game: Game, report: Report) -> ReportView {
+  network = game.grid.circuit.network
+  ReportView {
+    minute: report.minute,
+    crew: game.crews[report.crew].name,
+    job: job_view(network, report.job),
+    outcome: outcome_word(report.outcome),
+    refusal: if report.outcome is :refused(refusal) {
+      refusal_view(network, refusal)
+    } else {
+      none
+    },
+  }
+}
+
+table outcome_word(outcome: Outcome) -> Str {
+  :done          => "done"
+  :found_break   => "found_break"
+  :found_nothing => "found_nothing"
+  :blew_fuse     => "blew_fuse"
+  :refused(_)    => "refused"
+  :dropped       => "dropped"
+}
+
+fn refusal_view(network: Network, refusal: Refusal) -> RefusalView {
+  match refusal {
+    :not_isolated => RefusalView { reason: "not_isolated" }
+    :no_break_found => RefusalView { reason: "no_break_found" }
+    :unsafe(:parallel) => RefusalView { reason: "parallel" }
+    :unsafe(:held(id)) => RefusalView { reason: "held", place: network.places[id].name }
+    :unsafe(:overload(id)) => RefusalView { reason: "overload", place: network.places[id].name }
+  }
+}

@@ -1,0 +1,41 @@
+// The routes with which a trainer runs a drill.
+import json { Json }
+import server/http { Request, Response, SignedIn }
+import server/verbs { Verbs }
+import ./scenario { NewBreak }
+import ./state { database }
+
+pub fn add_routes(edit router: http.Router<Text>) {
+  router.write("POST /drills/:id/skip", skip)
+  router.read("GET /drills/:id/breaks", show_breaks)
+}
+
+type SkipMinutes = Int where 1 <= it <= 1440
+data Skip is Json { minutes: SkipMinutes }
+
+fn skip(caller: SignedIn<Text>, request: Request, id: Str, ahead: Skip) -> Response {
+  database.write(request, caller, (state, tx) => {
+    state.change_drill(
+      tx,
+      id,
+      :supervise,
+      drill => drill.game.advance_to(drill.game.minute + ahead.minutes),
+    )
+    http.empty(204)
+  })
+}
+
+data Breaks is Json { breaks: List<NewBreak> }
+
+// These aren't on the board, so a trainer who doesn't ask can play too.
+fn show_breaks(caller: SignedIn<Text>, request: Request, id: Str) -> Breaks {
+  database.read(request, state => {
+    grid = state.drill_for(caller, id, :supervise).game.grid
+    places = grid.circuit.network.places
+    breaks = grid.unrepaired_breaks().map(hidden => {
+      NewBreak { section: places[hidden.section].name, repair_minutes: hidden.repair_minutes }
+    })
+
+    Breaks { breaks }
+  })
+}
