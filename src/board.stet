@@ -183,6 +183,7 @@ table outcome_word(outcome: Outcome) -> Str {
   :blew_fuse     => "blew_fuse"
   :refused(_)    => "refused"
   :dropped       => "dropped"
+  :canceled      => "canceled"
 }
 
 fn refusal_view(network: Network, refusal: Refusal) -> RefusalView {

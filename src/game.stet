@@ -14,12 +14,19 @@ pub type CrewId = Size
 pub type Refusal = not_isolated | no_break_found | unsafe(Hazard)
 
 // A job is `dropped` when one that was ahead of it is refused.
-pub type Outcome = done | found_break | found_nothing | blew_fuse | refused(Refusal) | dropped
+pub type Outcome =
+  | done
+  | found_break
+  | found_nothing
+  | blew_fuse
+  | refused(Refusal)
+  | dropped
+  | canceled
 
 // How a job ended.
 pub data Report { minute: Size, crew: CrewId, job: Job, outcome: Outcome }
 
-pub type OrderError = game_over | too_many_jobs
+pub type OrderError = game_over | too_many_jobs | no_such_job
 
 // `minute` is the time since the storm, and `dark_minutes` is the total that customers have spent
 // without power.
@@ -62,6 +69,30 @@ pub fn Game.order(edit self, crew: CrewId, task: Task) -> Size {
   @crews[crew].queue.push(Job { id: @job_count, task })
   if @crews[crew].current is none { @crews[crew].move_on(@grid.circuit.network, @minute) }
   @job_count
+}
+
+// Finds a job that hasn't ended, and the crew that has it.
+pub fn Game.find_job(self, id: Int) -> (CrewId, Job)? {
+  for crew_id, crew in @crews {
+    if crew.current is some(current) and current.job.id == id { return (crew_id, current.job) }
+    if crew.queue.first_where(job => job.id == id) is some(job) { return (crew_id, job) }
+  }
+
+  none
+}
+
+// Calls a job off. Any travel or work that it had under way is lost, and a held section is
+// released.
+pub fn Game.cancel(edit self, id: Int) {
+  if @grid.is_restored() { fail OrderError.game_over }
+  (crew, job) = @find_job(id) else fail OrderError.no_such_job
+
+  if @crews[crew].current?.job == job {
+    @end_job(crew, job, :canceled)
+  } else {
+    @crews[crew].queue.retain(queued => queued != job)
+    @report(crew, job, :canceled)
+  }
 }
 
 // ## Time

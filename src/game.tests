@@ -106,3 +106,19 @@ test "a game takes at most 2,000 jobs" {
   order_all(edit game, red, List.filled(2000, Task.patrol(mill)))
   expect game.order(blue, :patrol(mill)) fails OrderError.too_many_jobs
 }
+
+test "canceling a repair releases its section, which stays broken" {
+  var game = game_with([farm])
+  order_all(edit game, red, [:patrol(farm), :repair(farm), :close(north_mill), :patrol(church)])
+  game.advance_to(101)
+  game.cancel(3)
+  expect game.held_sections() == [farm]
+
+  game.cancel(2)
+  expect game.held_sections().is_empty()
+  expect game.cancel(each(1, 2, 3, 5)) fails OrderError.no_such_job
+
+  game.advance_to(500)
+  expect outcomes(game, red) == [:found_break, :canceled, :canceled, :found_nothing]
+  expect game.grid.finding(farm) == :broken(60)
+}

@@ -11,6 +11,7 @@ import server/members
 import server/saved_state
 import ./accounts
 import ./drills
+import ./orders
 import ./players
 import ./state { database }
 import ./trainer
@@ -18,6 +19,7 @@ import ./trainer
 fn add_routes(edit router: http.Router<Text>) {
   accounts.add_routes(edit router)
   drills.add_routes(edit router)
+  orders.add_routes(edit router)
   players.add_routes(edit router)
   trainer.add_routes(edit router)
   router.health("/healthz", () => true)

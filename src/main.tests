@@ -145,13 +145,104 @@ test "a player can't tell apart two breaks that cause the same outage and calls"
   })
 }
 
+fn order(client: TestClient, path: Str, crew: Str, task: Str, target: Str) -> Reply {
+  client.post(
+    "{path}/jobs",
+    json.object().put("crew", crew).put("task", task).put("target", target).finish(),
+  )
+}
+
+test "a team restores the hamlet, through a crash in the middle of the repair" with scenarios {
+  with_server(() => {
+    Team { path, trainer, dispatcher, leader } = new_team()
+    expect order(dispatcher, path, "Blue", "patrol", "Farm").status() == 201
+    for (task, target) in [("open", "B"), ("close", "A"), ("repair", "Farm"), ("close", "B")] {
+      expect order(leader, path, "Red", task, target).status() == 201
+    }
+
+    expect trainer.post("{path}/skip", `{"minutes":30}`).status() == 204
+    before = leader.get(path)
+    expect before.text_at("sections.1.held_by") == "Red"
+      and before.int_at("crews.0.current.until") == 81
+    expect before.int_at("sections.1.repair_minutes") == 60
+      and before.int_at("sources.0.load_kw") == 200
+
+    kill()
+    start([])
+    expect leader.get(path).body == before.body
+    expect order(trainer, path, "Blue", "close", "C").status() == 201
+    expect trainer.post("{path}/skip", `{"minutes":1440}`).status() == 204
+
+    after = dispatcher.get(path)
+    expect after.json_at("reports.3.refusal") == `{"reason":"held","place":"Farm"}`
+    expect after.json_at("is_restored") == "true" and after.int_at("minute") == 88
+    expect after.int_at("dark_minutes") == 17 * 100 + 88 * 20
+    expect order(leader, path, "Red", "open", "A").text_at("error") == "game_over"
+  })
+}
+
+test "dispatchers direct patrols, and leaders their own crews' other work" with scenarios {
+  with_server(() => {
+    Team { path, trainer, dispatcher, leader } = new_team()
+    for crew in ["Red", "Blue"] {
+      for (task, target) in [
+        ("patrol", "Farm"),
+        ("open", "B"),
+        ("close", "A"),
+        ("repair", "Farm"),
+      ] {
+        for (player, may) in [
+          (dispatcher, task == "patrol"),
+          (leader, task != "patrol" and crew == "Red"),
+        ] {
+          expect order(player, path, crew, task, target).status() == if may { 201 } else { 403 }
+          job = order(trainer, path, crew, task, target).int_at("id")
+          expect player.delete("{path}/jobs/{job}").status() == if may { 204 } else { 403 }
+        }
+      }
+    }
+  })
+}
+
+test "a job has to name a crew, and a target of the right kind" with scenarios {
+  with_server(() => {
+    Team { path, trainer, .. } = new_team()
+    expect order(trainer, path, "Pink", "patrol", "Farm").text_at("field") == "crew"
+    for (task, target) in [("patrol", "North"), ("repair", "A"), ("open", "Farm")] {
+      expect order(trainer, path, "Red", task, target).text_at("field") == "target"
+    }
+  })
+}
+
+test "orders and skips that arrive together all count" with scenarios {
+  with_server(() => {
+    Team { path, trainer, dispatcher, leader } = new_team()
+    statuses = simulate(only: [], () => tasks.map_index(4, i => match i {
+      0 => order(dispatcher, path, "Red", "patrol", "Farm").status()
+      1 => order(leader, path, "Red", "open", "B").status()
+      else => trainer.post("{path}/skip", `{"minutes":1}`).status()
+    }))
+
+    expect statuses == [201, 201, 204, 204]
+    board = leader.get(path)
+    expect board.int_at("crews.0.current.job.id") == 1 and board.int_at("crews.0.queue.0.id") == 2
+    expect board.int_at("dark_minutes") == 2 * 120
+  })
+}
+
 // The next three tests find each route by themselves, starting from the requests that this sends.
 fn set_up_customer(name: Str) -> Customer {
   Team { path, trainer, dispatcher, leader } = new_team(name)
   (spare, second_session) = (sign_up("{name}_spare"), log_in(name))
-  expect trainer.put("{path}/players/{name}_spare", as_dispatcher).status() == 204
+  expect trainer.put("{path}/players/{name}_spare", `{"role":"crew_leader","crews":["Red","Blue"]}`)
+      .status()
+    == 204
+  expect order(dispatcher, path, "Red", "patrol", "Farm").status() == 201
+  expect order(spare, path, "Red", "repair", "Farm").status() == 201
+  expect order(leader, path, "Red", "close", "A").status() == 201
   Customer {
     people: [trainer, dispatcher, leader],
+    refused: [(dispatcher, "/drills/:id/breaks"), (leader, "/drills/:id/breaks")],
     leavers: [
       (spare, trainer.new_request("DELETE", "{path}/players/{name}_spare", "")),
       (second_session, second_session.new_request("POST", "/logout", "")),

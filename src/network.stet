@@ -48,3 +48,7 @@ fn Network.place_ids(self) -> List<PlaceId> { List<PlaceId>.filled_by(@places.si
 pub fn Network.find_section(self, name: Str) -> PlaceId? {
   @places.find_where(place => not place.is_source and place.name == name)
 }
+
+pub fn Network.find_switch(self, name: Str) -> SwitchId? {
+  @switches.find_where(switch => switch.name == name)
+}
