@@ -13,9 +13,16 @@ fn State.permit(self, member: Str, id: Str, action: Action) {
 
 // ## Reading
 
+// Returns the drill as it was last saved, which is enough to look up its names.
 pub fn State.drill_for(self, caller: SignedIn<Text>, id: Str, action: Action) -> Drill {
   @permit(caller.id, id, action)
   @drills.get(id) else panic("a drill's seats are deleted with it")
+}
+
+pub fn State.drill_at(self, now: Moment, caller: SignedIn<Text>, id: Str, action: Action) -> Drill {
+  var drill = @drill_for(caller, id, action)
+  drill.catch_up(now)
+  drill
 }
 
 pub fn State.seats_in(self, caller: SignedIn<Text>, id: Str) -> List<Seat> {
@@ -43,6 +50,7 @@ pub fn State.add_drill(edit self, edit tx: Tx, take drill: Drill) -> Text {
   id
 }
 
+// Brings the drill up to the present first, so that no order takes effect in the past.
 pub fn State.change_drill<R: Owned, E>(
   edit self,
   tx: Tx,
@@ -52,6 +60,7 @@ pub fn State.change_drill<R: Owned, E>(
 ) -> R {
   @permit(tx.user_id, id, action)
   var drill = @drills.get(id) else panic("a drill's seats are deleted with it")
+  drill.catch_up(tx.now)
   answer = change(edit drill)
   @drills.put(id, drill)
   answer

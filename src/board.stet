@@ -1,13 +1,14 @@
 // What a visit to a drill shows. It's the same for every role, and has nothing that's still hidden.
 import json { Json }
 import ./crew { Crew, Job, Stage }
+import ./drill { Drill }
 import ./game { Game, Outcome, Refusal, Report }
 import ./network { Name, Network, PlaceId, Point, SwitchId, SwitchKind }
-import ./state { Drill }
 
 pub data Board {
   title: Text,
   minute: Int,
+  seconds_per_minute: Int?,
   is_restored: Bool,
   dark_customers: Int,
   dark_minutes: Int,
@@ -29,6 +30,7 @@ pub fn Board.new(drill: Drill) -> Board {
   Board {
     title: drill.title,
     minute: game.minute,
+    seconds_per_minute: drill.pace(),
     is_restored: game.grid.is_restored(),
     dark_customers: game.grid.circuit.dark_customers(),
     dark_minutes: game.dark_minutes,

@@ -3,8 +3,9 @@ import json { Json }
 import server/http { Created, Reply, Request, Response, SignedIn }
 import server/verbs { Verbs }
 import ./board { Board }
+import ./drill { Drill }
 import ./scenario { Scenario }
-import ./state { database, Drill }
+import ./state { database }
 
 pub fn add_routes(edit router: http.Router<Text>) {
   router.with(http.Options { max_body: 1 << 20 }, group => group.write("POST /drills", create))
@@ -16,7 +17,7 @@ pub fn add_routes(edit router: http.Router<Text>) {
 data DrillId is Json { id: Text }
 
 fn create(caller: SignedIn<Text>, request: Request, scenario: Scenario) -> Response {
-  drill = Drill { title: scenario.title, game: scenario.new_game() }
+  drill = Drill(scenario.title, scenario.new_game())
   database.write(request, caller, (state, tx) => {
     Created(DrillId { id: state.add_drill(edit tx, drill) }).respond()
   })
@@ -34,7 +35,8 @@ fn list(caller: SignedIn<Text>, request: Request, cursor: Cursor) -> Listing {
 }
 
 fn show(caller: SignedIn<Text>, request: Request, id: Str) -> Board {
-  database.read(request, state => Board(state.drill_for(caller, id, :look)))
+  now = Clock.now()
+  database.read(request, state => Board(state.drill_at(now, caller, id, :look)))
 }
 
 fn delete(caller: SignedIn<Text>, request: Request, id: Str) -> Response {

@@ -230,6 +230,30 @@ test "orders and skips that arrive together all count" with scenarios {
   })
 }
 
+test "a running drill goes on between visits, even while the server is down" with scenarios {
+  with_server(() => {
+    Team { path, trainer, dispatcher, .. } = new_team()
+    wait(1h)
+    expect dispatcher.put("{path}/clock", `{"seconds_per_minute":60}`).status() == 403
+    expect trainer.put("{path}/clock", `{"seconds_per_minute":60}`).status() == 204
+
+    wait(10m)
+    expect order(dispatcher, path, "Red", "patrol", "Farm").status() == 201
+    kill()
+    wait(20m)
+    start([])
+    board = dispatcher.get(path)
+    expect board.int_at("minute") == 30 and board.int_at("seconds_per_minute") == 60
+    expect board.int_at("reports.0.minute") == 25
+      and board.text_at("sections.1.finding") == "broken"
+
+    expect dispatcher.delete("{path}/clock").status() == 403
+    expect trainer.delete("{path}/clock").status() == 204
+    wait(day)
+    expect dispatcher.get(path).int_at("dark_minutes") == 30 * 120
+  })
+}
+
 // The next three tests find each route by themselves, starting from the requests that this sends.
 fn set_up_customer(name: Str) -> Customer {
   Team { path, trainer, dispatcher, leader } = new_team(name)
@@ -238,6 +262,7 @@ fn set_up_customer(name: Str) -> Customer {
       .status()
     == 204
   expect order(dispatcher, path, "Red", "patrol", "Farm").status() == 201
+  expect order(leader, path, "Red", "open", "B").status() == 201
   expect order(spare, path, "Red", "repair", "Farm").status() == 201
   expect order(leader, path, "Red", "close", "A").status() == 201
   Customer {
@@ -271,15 +296,15 @@ test "no sequence of requests breaks a rule" (seed: request_search.Seed) with sc
 test "nobody else can tell that Ann has a drill" with scenarios {
   two_worlds.run(with_server, worlds => {
     (ann, bo) = (set_up_customer("ann").people[0], set_up_customer("bo").people[0])
-    _ = worlds.secretly(
-      owner: ann,
-      outsiders: [bo, anonymous()],
-      () => ann.post("/drills", hamlet()),
-    )
+    created =
+      worlds.secretly(owner: ann, outsiders: [bo, anonymous()], () => ann.post("/drills", hamlet()))
+
+    for outsider in [bo, anonymous()] {
+      _ = outsider.delete("/drills/{created.text_at("id")}/players/ann")
+    }
   })
 }
 
-// Time is simulated, so a day passes at once. That suits any expiry, deadline or reminder.
 test "an old session needs the password to delete the account" with scenarios {
   with_server(() => {
     ann = sign_up("ann")

@@ -6,14 +6,12 @@ import error
 import server/http { SignedIn }
 import server/saved_state { Tx }
 import server/store
-import ./game { Game }
+import ./drill { Drill }
 import ./roles { Action, Role }
 import ./scenario { Title }
 
 const max_drills_per_trainer = 100
 const max_seats_per_drill = 100
-
-pub data Drill { title: Title, game: Game }
 
 // A member's place in a drill. The trainer has one too.
 pub data Seat { name: Text, role: Role }

@@ -1,11 +1,12 @@
 // These tests break each rule in `State.rules` on purpose. The routes never do, so nothing else
 // would notice if a rule were weakened or removed.
+import ./game { Game }
 import ./sample
 
 fn drill_at(minute: Size) -> Drill {
   var game = Game(sample.after_storm([sample.farm]), [])
   game.advance_to(minute)
-  Drill { title: "Storm", game }
+  Drill("Storm", game)
 }
 
 fn seat(edit state: State, id: Str, member: Str, role: Role) {

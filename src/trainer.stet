@@ -2,12 +2,31 @@
 import json { Json }
 import server/http { Request, Response, SignedIn }
 import server/verbs { Verbs }
+import ./drill { SecondsPerMinute }
 import ./scenario { NewBreak }
 import ./state { database }
 
 pub fn add_routes(edit router: http.Router<Text>) {
+  router.write("PUT /drills/:id/clock", run_clock)
+  router.write("DELETE /drills/:id/clock", pause)
   router.write("POST /drills/:id/skip", skip)
   router.read("GET /drills/:id/breaks", show_breaks)
+}
+
+data Pace is Json { seconds_per_minute: SecondsPerMinute }
+
+fn run_clock(caller: SignedIn<Text>, request: Request, id: Str, pace: Pace) -> Response {
+  database.write(request, caller, (state, tx) => {
+    state.change_drill(tx, id, :supervise, drill => drill.set_pace(pace.seconds_per_minute, tx.now))
+    http.empty(204)
+  })
+}
+
+fn pause(caller: SignedIn<Text>, request: Request, id: Str) -> Response {
+  database.write(request, caller, (state, tx) => {
+    state.change_drill(tx, id, :supervise, drill => drill.set_pace(none, tx.now))
+    http.empty(204)
+  })
 }
 
 type SkipMinutes = Int where 1 <= it <= 1440
@@ -15,12 +34,7 @@ data Skip is Json { minutes: SkipMinutes }
 
 fn skip(caller: SignedIn<Text>, request: Request, id: Str, ahead: Skip) -> Response {
   database.write(request, caller, (state, tx) => {
-    state.change_drill(
-      tx,
-      id,
-      :supervise,
-      drill => drill.game.advance_to(drill.game.minute + ahead.minutes),
-    )
+    state.change_drill(tx, id, :supervise, drill => drill.skip(ahead.minutes))
     http.empty(204)
   })
 }
@@ -29,8 +43,9 @@ data Breaks is Json { breaks: List<NewBreak> }
 
 // These aren't on the board, so a trainer who doesn't ask can play too.
 fn show_breaks(caller: SignedIn<Text>, request: Request, id: Str) -> Breaks {
+  now = Clock.now()
   database.read(request, state => {
-    grid = state.drill_for(caller, id, :supervise).game.grid
+    grid = state.drill_at(now, caller, id, :supervise).game.grid
     places = grid.circuit.network.places
     breaks = grid.unrepaired_breaks().map(hidden => {
       NewBreak { section: places[hidden.section].name, repair_minutes: hidden.repair_minutes }
