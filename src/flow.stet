@@ -48,24 +48,83 @@ pub fn trace_feeds(network: Network, closed: [Bool]) -> List<Feed> {
   claim is_traced(network, closed, result)
 
   var feeds = network.places.map(place => if place.is_source { Feed.source } else { Feed.dead })
-  while next_to_cross(network, closed, feeds) is some(id) {
+  neighbors = closed_neighbors(network, closed)
+  var frontier = network.sources()
+  while not frontier.is_empty() {
     invariant leads_to_sources(network, closed, feeds)
+    invariant every place in frontier { place < feeds.size and feeds[place].is_live() }
+    invariant every place, feed in feeds {
+      feed is :dead or frontier.has(place) or are_live(neighbors[place], feeds)
+    }
 
-    (from, to) = (network.switches[id].from, network.switches[id].to)
-    (upstream, downstream) = if feeds[from].is_live() { (from, to) } else { (to, from) }
-    feeds[downstream] = :fed(Link { switch: id, upstream, depth: feeds[upstream].depth() + 1 })
+    upstream = frontier.remove(frontier.size - 1)
+    for done, next in neighbors[upstream] {
+      invariant leads_to_sources(network, closed, feeds)
+      invariant every place in frontier { place < feeds.size and feeds[place].is_live() }
+      invariant feeds[upstream].is_live() and are_live(neighbors[upstream][..done], feeds)
+      invariant every place, feed in feeds {
+        feed is :dead
+          or frontier.has(place)
+          or place == upstream
+          or are_live(neighbors[place], feeds)
+      }
+
+      if feeds[next.place].is_live() { continue }
+      feeds[next.place] =
+        :fed(Link { switch: next.switch, upstream, depth: feeds[upstream].depth() + 1 })
+      frontier.push(next.place)
+    }
   }
 
   feeds
 }
 
-// Finds a closed switch that so far has power on just one side.
-fn next_to_cross(network: Network, closed: [Bool], feeds: [Feed]) -> SwitchId? {
+data Neighbor { place: PlaceId, switch: SwitchId }
+
+spec fn are_live(neighbors: [Neighbor], feeds: [Feed]) -> Bool {
+  every next in neighbors { next.place < feeds.size and feeds[next.place].is_live() }
+}
+
+// Returns what each place is joined to by a closed switch.
+fn closed_neighbors(network: Network, closed: [Bool]) -> List<List<Neighbor>> {
+  require closed.size == network.switches.size
+  claim lists_closed(network, closed, closed.size, result)
+
+  var neighbors = List.filled(network.places.size, List<Neighbor>())
   for id, switch in network.switches {
-    if closed[id] and feeds[switch.from].is_live() != feeds[switch.to].is_live() { return id }
+    invariant lists_closed(network, closed, id, neighbors)
+
+    if not closed[id] { continue }
+    neighbors[switch.from].push(Neighbor { place: switch.to, switch: id })
+    neighbors[switch.to].push(Neighbor { place: switch.from, switch: id })
   }
 
-  none
+  neighbors
+}
+
+// `neighbors` has only closed switches, and has both ends of each of them before `end`.
+spec fn lists_closed(
+  network: Network,
+  closed: [Bool],
+  end: Int,
+  neighbors: [List<Neighbor>],
+) -> Bool {
+  require closed.size == network.switches.size
+
+  neighbors.size == network.places.size
+    and (every place, joined in neighbors {
+      every next in joined {
+        next.switch < closed.size
+          and closed[next.switch]
+          and network.switches[next.switch].joins(place, next.place)
+      }
+    })
+    and every id, switch in network.switches {
+      if id < end and closed[id] {
+        neighbors[switch.from].has(Neighbor { place: switch.to, switch: id })
+          and neighbors[switch.to].has(Neighbor { place: switch.from, switch: id })
+      }
+    }
 }
 
 // Whether power reaches each place by only one path. A live, closed switch that feeds neither of
@@ -118,22 +177,47 @@ pub fn loads_for(network: Network, feeds: [Feed]) -> List<Size> {
 
   places = List.filled_by(feeds.size, place => place)
   farthest_first = places.sorted_by(place => -feeds[place].depth())
-  var loads = List<Size>.filled(feeds.size, 0)
+  var loads = List<Size>.filled(feeds.size, 0), beyond = List<Size>.filled(feeds.size, 0)
   for done, place in farthest_first {
-    invariant loads.size == feeds.size
+    invariant loads.size == feeds.size and beyond.size == feeds.size
     invariant every i in 0..done { is_balanced_at(network, feeds, loads, farthest_first[i]) }
+    invariant every i in done..feeds.size { loads[farthest_first[i]] == 0 }
+    invariant every other in 0..feeds.size { beyond[other] == passed_on(feeds, loads, other) }
 
-    beyond = places.sum(other => if feeds[other].is_from(place) { loads[other] } else { 0 })
-    prove beyond == passed_on(feeds, loads, place)
+    if not feeds[place].is_live() { continue }
+    load = network.places[place].demand_kw + beyond[place]
     spec before = loads
-    loads[place] = if feeds[place].is_live() { network.places[place].demand_kw + beyond } else { 0 }
-    prove every i in 0..=done { not feeds[place].is_from(farthest_first[i]) }
-    prove every i in 0..=done {
-      passed_on(feeds, loads, farthest_first[i]) == passed_on(feeds, before, farthest_first[i])
+    loads[place] = load
+    if feeds[place] is :fed(link) { beyond[link.upstream] += load }
+    prove every other in 0..feeds.size {
+      passed_on(feeds, loads, other)
+        == passed_on(feeds, before, other) + if feeds[place].is_from(other) { load } else { 0 }
+    } by {
+      one_load_changes(feeds, before, place, load, other)
     }
   }
 
   loads
+}
+
+proof fn one_load_changes(
+  feeds: [Feed],
+  loads: [Size],
+  changed: PlaceId,
+  load: Size,
+  place: PlaceId,
+) {
+  require loads.size == feeds.size, changed < feeds.size
+  claim passed_on(feeds, loads.with_item_at(changed, load), place)
+    == passed_on(feeds, loads, place)
+      + if feeds[changed].is_from(place) { load - loads[changed] } else { 0 }
+
+  sum_differs_at(
+    range_list(0, feeds.size),
+    changed,
+    other => if feeds[other].is_from(place) { loads[other] } else { 0 },
+    other => if feeds[other].is_from(place) { loads.with_item_at(changed, load)[other] } else { 0 },
+  )
 }
 
 // A section that's dead really is isolated: no path of closed switches joins it to any source.
