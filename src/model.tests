@@ -1,0 +1,203 @@
+// A slow, plain version of the game, written from README.md. It goes a minute at a time, finds out
+// everything by flooding the network, and uses the real code's types but none of its functions.
+import ./crew { Task }
+import ./game { Outcome }
+import ./grid { Break }
+import ./network { Network, Point }
+
+// The crew is on the first of its `tasks`, and has spent `minutes` on the trip or on the work.
+pub data ModelCrew {
+  at: Point,
+  tasks: List<Task> = [],
+  is_working: Bool = false,
+  minutes: Int = 0,
+  outcomes: List<(Int, Outcome)> = [],
+}
+
+pub data Model {
+  town: Network,
+  closed: List<Bool>,
+  breaks: List<Break>,
+  crews: List<ModelCrew>,
+  patrolled: List<Int> = [],
+  minute: Int = 0,
+  total: Int = 0,
+}
+
+pub fn Model.new(take town: Network, take breaks: List<Break>, depots: [Point]) -> Model {
+  closed = town.switches.map(switch => switch.kind != :spare)
+  var model = Model { town, closed, breaks, crews: depots.map(at => ModelCrew { at }) }
+  model.blow_fuses()
+  model
+}
+
+// Which places have power, or would have if the switch `without` were opened.
+pub fn Model.power(self, without: Int? = none) -> List<Bool> {
+  var power = @town.places.map(place => place.is_source)
+  for _ in @town.places {
+    for id, switch in @town.switches {
+      if @closed[id] and without != id and (power[switch.from] or power[switch.to]) {
+        power[switch.from] = true
+        power[switch.to] = true
+      }
+    }
+  }
+
+  power
+}
+
+// The places that would go dark if this switch were opened.
+fn Model.beyond(self, switch: Int) -> List<Int> {
+  (power, cut) = (@power(), @power(switch))
+  List.filled_by(power.size, place => place).filter(place => power[place] and not cut[place])
+}
+
+fn Model.switch_ids(self) -> List<Int> { List.filled_by(@closed.size, id => id) }
+
+// A section carries what comes in by its switches, and a source what goes out.
+pub fn Model.load(self, place: Int) -> Int {
+  var load = 0
+  for id, switch in @town.switches {
+    if switch.from != place and switch.to != place { continue }
+    beyond = @beyond(id)
+    if @town.places[place].is_source or beyond.has(place) {
+      load += beyond.sum(fed => @town.places[fed].demand_kw)
+    }
+  }
+
+  load
+}
+
+fn Model.is_fuse(self, id: Int) -> Bool {
+  switch = @town.switches[id]
+  switch.kind == :fuse or @town.places[switch.from].is_source or @town.places[switch.to].is_source
+}
+
+// Each break's fuse is the one with the least beyond it. It blows unless a wider one does.
+fn Model.blow_fuses(edit self) {
+  beyond = @switch_ids().map(id => @beyond(id))
+  var nearest = List<(Int, Int)>()
+  for broken in @breaks {
+    fuses = @switch_ids().filter(id => @is_fuse(id) and beyond[id].has(broken.section))
+    if fuses.min_by(id => beyond[id].size) is some(id) { nearest.push((id, broken.section)) }
+  }
+
+  for (id, section) in nearest {
+    is_covered = nearest.any(
+      ((other, _)) => beyond[other].has(section) and beyond[other].size > beyond[id].size
+    )
+    if not is_covered { @closed[id] = false }
+  }
+}
+
+fn Model.held(self) -> List<Size> {
+  @crews.filter_map(crew => if crew.is_working and crew.tasks[0] is :repair(section) {
+    some(section)
+  } else {
+    none
+  })
+}
+
+fn Model.close(edit self, switch: Int) -> Outcome {
+  var trial = copy self
+  trial.closed[switch] = true
+  power = trial.power()
+  for section in @held() {
+    if power[section] { return :refused(:unsafe(:held(section))) }
+  }
+
+  for id, other in @town.switches {
+    if trial.closed[id] and power[other.from] and trial.beyond(id).is_empty() {
+      return :refused(:unsafe(:parallel))
+    }
+  }
+
+  for id, place in @town.places {
+    if trial.load(id) > place.capacity_kw { return :refused(:unsafe(:overload(id))) }
+  }
+
+  @closed[switch] = true
+  @blow_fuses()
+  if @closed == trial.closed { :done } else { :blew_fuse }
+}
+
+fn Model.dark(self) -> Int {
+  var dark = 0
+  for id, has_power in @power() {
+    if not has_power { dark += @town.places[id].customers }
+  }
+
+  dark
+}
+
+pub fn Model.is_over(self) -> Bool { @breaks.is_empty() and @dark() == 0 }
+
+fn Model.repair_minutes(self, section: Int) -> Int? {
+  @breaks.first_where(broken => broken.section == section)?.repair_minutes
+}
+
+pub fn Model.tick(edit self) {
+  if @is_over() { return }
+  @total += @dark()
+  @minute += 1
+  for crew in 0..@crews.size {
+    task = @crews[crew].tasks.first() else continue
+    @crews[crew].minutes += 1
+    if @crews[crew].is_working { @work(crew, task) } else { @drive(crew, task) }
+  }
+}
+
+fn Model.drive(edit self, crew: Int, task: Task) {
+  (one, other) = match task {
+    :patrol(section) | :repair(section) => (section, section)
+    :open(id) | :close(id) => (@town.switches[id].from, @town.switches[id].to)
+  }
+
+  (a, b, start) = (@town.places[one].at, @town.places[other].at, @crews[crew].at)
+  site = Point { x: (a.x + b.x) / 2, y: (a.y + b.y) / 2 }
+  if @crews[crew].minutes <= (site.x - start.x).abs() + (site.y - start.y).abs() { return }
+
+  @crews[crew].at = site
+  if task is :repair(section) {
+    if @power()[section] { return @end_task(crew, :refused(:not_isolated)) }
+    if @held().has(section) { return @end_task(crew, :refused(:unsafe(:held(section)))) }
+    if not @patrolled.has(section) or @repair_minutes(section) is none {
+      return @end_task(crew, :refused(:no_break_found))
+    }
+  }
+
+  @crews[crew].is_working = true
+  @crews[crew].minutes = 0
+}
+
+fn Model.work(edit self, crew: Int, task: Task) {
+  minutes = @crews[crew].minutes
+  match task {
+    :patrol(section) if minutes == 10 => {
+      @patrolled.push(section)
+      @end_task(crew, if @repair_minutes(section) is none { :found_nothing } else { :found_break })
+    }
+    :open(switch) if minutes == 5 => {
+      @closed[switch] = false
+      @end_task(crew, :done)
+    }
+    :close(switch) if minutes == 5 => @end_task(crew, @close(switch))
+    :repair(section) if @repair_minutes(section) == minutes => {
+      @breaks.retain(broken => broken.section != section)
+      @end_task(crew, :done)
+    }
+    else => {}
+  }
+}
+
+pub fn Model.end_task(edit self, id: Int, outcome: Outcome) {
+  edit crew = @crews[id]
+  _ = crew.tasks.remove(0)
+  crew.is_working = false
+  crew.minutes = 0
+  crew.outcomes.push((@minute, outcome))
+  if outcome is :refused(_) {
+    crew.outcomes.grow_by(crew.tasks.count(task => task is not :patrol(_)), (@minute, :dropped))
+    crew.tasks.retain(task => task is :patrol(_))
+  }
+}
