@@ -1,16 +1,51 @@
-// Tries the built server on real sockets and files. It's run in an empty folder, with the program's
-// path in PROGRAM, a free port in PORT, and its address in URL.
+// Plays the largest allowed drill on the built server, with real sockets and files. It's run in an
+// empty folder, with the program's path in PROGRAM, a free port in PORT, and its address in URL.
 import exec
 import json { Json }
 import settings
-import unix
 import web
+import /src/network { Point }
+import /src/scenario { NewCrew, NewSection, NewSource, NewSwitch, Scenario }
 
-data Login is Json { name: Text, password: Text }
 data Joined is Json { token: Text }
 data DrillId is Json { id: Text }
+data NewJob is Json { crew: Text, task: Text, target: Text }
+data JobId is Json { id: Int }
+data Report { outcome: Text }
+data Board is Json { dark_minutes: Int, reports: List<Report> }
 
-const frostford: Str = embed "../towns/frostford.json"
+// One long line with every section broken, which makes closing its breaker as costly as can be.
+fn largest_town() -> Scenario {
+  at = Point { x: 100, y: 100 }
+  capacity_kw = 10_000_000
+  line = List.filled_by(200, i => NewSwitch {
+    name: "switch {i}",
+    from: if i == 0 { "source 0" } else { "section {i - 1}" },
+    to: "section {i}",
+  })
+
+  spares = List.filled_by(200, i => NewSwitch {
+    name: "spare {i}",
+    from: "source {i % 20}",
+    to: "section {i}",
+    kind: :spare,
+  })
+
+  Scenario {
+    title: "Largest",
+    sources: List.filled_by(20, i => NewSource { name: "source {i}", at, capacity_kw }),
+    sections: List.filled_by(200, i => NewSection {
+      name: "section {i}",
+      at,
+      customers: 10_000,
+      demand_kw: 50_000,
+      capacity_kw,
+    }),
+    switches: line + spares,
+    crews: List.filled_by(20, i => NewCrew { name: "crew {i}", at }),
+    random_breaks: 200,
+  }
+}
 
 // Starts the server, and waits until it says that it's ready.
 fn start() -> exec.Child {
@@ -23,16 +58,24 @@ fn start() -> exec.Child {
 
 fn main() {
   url = settings.url("URL") else panic("URL isn't set")
-  var api = web.Client { site: web.site(url) }
-  server = start()
-  login = Login { name: "ann", password: "a long password" }
-  token = api.post_json<Joined>("/join", json.encode(login)).token
+  var api = web.Client { site: web.site(url) }, server = start()
+  token = api.post_json<Joined>("/join", `{"name":"ann","password":"a long password"}`).token
   api.auth = web.bearer_from_secret(copy token, url)
-  _ = api.post_json<DrillId>("/drills", frostford)
 
-  // On Windows, :term is a kill.
-  stopped = exec.stop(server, :term, 10s)
-  if stopped is not :exited(0) and Process.system() is not :windows {
-    panic("the server didn't stop cleanly")
+  id = api.post_json<DrillId>("/drills", json.encode(largest_town())).id
+  for i in 0..2000 {
+    job = NewJob { crew: "crew {i % 20}", task: "close", target: "switch 0" }
+    _ = api.post_json<JobId>("/drills/{id}/jobs", json.encode(job))
   }
+
+  // This one request plays every job.
+  _ = api.post("/drills/{id}/skip", :json(`{"minutes":1440}`))
+
+  _ = exec.stop(server, :kill, 0s)
+  server = start()
+  board = api.get_json<Board>("/drills/{id}")
+  if board.dark_minutes != 1440 * 2_000_000 { panic("the total is wrong") }
+  if board.reports.count(report => report.outcome == "blew_fuse") != 2000 { panic("a job is lost") }
+
+  if exec.stop(server, :term, 10s) is not :exited(0) { panic("the server didn't stop cleanly") }
 }
