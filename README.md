@@ -44,8 +44,8 @@ switch at the source. Everyone beyond that goes dark. If one such fuse is beyond
 one nearer the source blows, so the other break may be a surprise later.
 
 **A dark section calls** once in each outage, after 600 ÷ its customers minutes, rounded up and at
-most 60. The call has `saw_damage` if there's a break on that section, or on one that shares a switch
-with it, open or closed. So a call without it clears them all.
+most 60. The call's `wires_down` counts the breaks on that section and on those that share a switch
+with it, open or closed. So a 0 clears them all, and comparing neighbors' counts narrows down the rest.
 
 **A crew does its jobs in order.** Each trip takes one minute, plus one for each step in `x` and in
 `y`. A switch stands halfway between its two ends.

@@ -8,4 +8,4 @@ limits src/main.stet
   may edit ($DATA or data) including $MORE_DATA
   // These two give away breaks that no patrol has found.
   only src/trainer may use src/grid.Grid.unrepaired_breaks
-  only src/switchboard may use src/grid.Grid.has_break_near
+  only src/switchboard may use src/grid.Grid.count_breaks_near

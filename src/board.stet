@@ -116,7 +116,7 @@ fn switch_view(game: Game, id: SwitchId) -> SwitchView {
 
 // ## Calls
 
-pub data CallView { minute: Int, section: Name, saw_damage: Bool }
+pub data CallView { minute: Int, section: Name, wires_down: Int }
 
 fn call_views(game: Game) -> List<CallView> {
   places = game.grid.circuit.network.places
@@ -124,7 +124,7 @@ fn call_views(game: Game) -> List<CallView> {
     .map((id, call) => CallView {
       minute: call.minute,
       section: places[id].name,
-      saw_damage: call.saw_damage,
+      wires_down: call.wires_down,
     })
     .sorted_by(call => (call.minute, call.section[..]))
 }

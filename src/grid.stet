@@ -105,9 +105,9 @@ pub fn Grid.finding(self, section: PlaceId) -> Finding {
 // Whether every break is repaired and every customer has power.
 pub fn Grid.is_restored(self) -> Bool { @breaks.is_empty() and @circuit.dark_customers() == 0 }
 
-// Whether there's a break on this section, or on one that shares a switch with it.
-pub fn Grid.has_break_near(self, section: PlaceId) -> Bool {
-  @breaks.any(broken => {
+// Counts the breaks on this section, and on those that share a switch with it.
+pub fn Grid.count_breaks_near(self, section: PlaceId) -> Size {
+  @breaks.count(broken => {
     broken.section == section
       or @circuit.network.switches.any(switch => switch.joins(section, broken.section))
   })

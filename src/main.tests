@@ -114,7 +114,7 @@ test "a visit shows the outage, the calls so far and the total" with scenarios {
     expect board.text_at("switches.0.position") == "blown"
     expect board.json_at("sections.1.has_power") == "false"
     expect board.text_at("sections.1.finding") == "unknown"
-    expect board.json_at("calls") == `[{"minute":6,"section":"Mill","saw_damage":true}]`
+    expect board.json_at("calls") == `[{"minute":6,"section":"Mill","wires_down":1}]`
   })
 }
 

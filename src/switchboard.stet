@@ -3,8 +3,8 @@ import server/store
 import ./grid { Grid }
 import ./network { Customers, PlaceId }
 
-// `saw_damage` means that there's a break on the caller's section, or on one next to it.
-pub data Call { minute: Size, saw_damage: Bool }
+// `wires_down` is the number of breaks on the caller's section and those next to it.
+pub data Call { minute: Size, wires_down: Size }
 
 // Each section calls once in each outage. `latest` has its most recent call.
 pub type Switchboard {
@@ -33,7 +33,7 @@ pub fn Switchboard.take_calls(edit self, grid: Grid, from: Size, to: Size) {
 
     minute = @dark_since.get_or_insert(section, from) + minutes_until_call(place.customers)
     if from < minute <= to {
-      @latest[section] = Call { minute, saw_damage: grid.has_break_near(section) }
+      @latest[section] = Call { minute, wires_down: grid.count_breaks_near(section) }
     }
   }
 }

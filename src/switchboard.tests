@@ -8,10 +8,10 @@ test "larger sections call first, and those near a break report damage" {
 
   calls.take_calls(grid, 5, 500)
   expect calls.latest == Map.of_pairs([
-    (mill, Call { minute: 2, saw_damage: false }),
-    (church, Call { minute: 6, saw_damage: true }),
-    (farm, Call { minute: 30, saw_damage: true }),
-    (orchard, Call { minute: 60, saw_damage: false }),
+    (mill, Call { minute: 2, wires_down: 0 }),
+    (church, Call { minute: 6, wires_down: 1 }),
+    (farm, Call { minute: 30, wires_down: 1 }),
+    (orchard, Call { minute: 60, wires_down: 0 }),
   ])
 }
 
@@ -25,5 +25,5 @@ test "a section calls again in a second outage, and not about one that's over" {
 
   grid.open(north_mill)
   calls.take_calls(grid, 100, 110)
-  expect calls.latest.get(church) == Call { minute: 106, saw_damage: false }
+  expect calls.latest.get(church) == Call { minute: 106, wires_down: 0 }
 }
