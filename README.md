@@ -92,13 +92,14 @@ Proved, for every town and every order of events:
 - A section that a crew holds has no path of closed switches to any source, from the start of the
   repair to its end.
 - No line or source ever carries more than its capacity, counting everyone that it feeds.
-- Between one crew's action and the next, the total grows by exactly the dark customers times the
-  minutes, and orders and crews' actions never change it themselves. Splitting time at the right
-  minutes, and turning the real clock into minutes, are only tested.
+- Each stretch of time that's played adds exactly its minutes times the dark customers to the total,
+  and no order or crew's action adds or removes any. Splitting time into the right stretches, and
+  turning the real clock into minutes, are only tested.
 - A section's finding is "unknown" until it's been patrolled. That the rest of the board gives no
   break away is only tested.
-- Only the trainer's role may supervise, and only it and a crew's own leader's may order that crew's
-  switching and repairs. That each route asks for the right permission is only tested.
+- Permission to run a drill is given only to its trainer, and permission to order a crew's switching
+  and repairs only to its leaders and the trainer. That each route asks for the right permission is
+  only tested.
 
 Checked at every save: only a drill's own people change it, only its trainer chooses the players,
 and its minute and total never go down.

@@ -44,6 +44,14 @@ pub type Game {
     if crew.held_section() is some(section) { @grid.circuit.is_isolated(section) }
   }
 
+  // Nobody repairs a live line, whatever `held_section` and `is_isolated` may say.
+  claim every crew in @crews {
+    if crew.current
+        is some(Assignment { stage: :working, job: Job { task: :repair(section), .. }, .. }) {
+      @grid.circuit.feeds.get(section) is some(:dead)
+    }
+  }
+
   // Only the passing of time changes the total.
   claim every method except [advance_to, wait_until] {
     @minute == old @minute and @dark_minutes == old @dark_minutes

@@ -22,6 +22,9 @@ pub type Grid {
   // A broken section never has power.
   claim every broken in @breaks { @circuit.is_isolated(broken.section) }
 
+  // Nothing but a patrol reveals a section.
+  claim every method except [patrol] { identical(@patrolled, old @patrolled) }
+
 pub Grid is store.Row
 
 // The storm strikes.
