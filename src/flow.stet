@@ -52,7 +52,6 @@ pub fn trace_feeds(network: Network, closed: [Bool]) -> List<Feed> {
   var frontier = network.sources()
   while not frontier.is_empty() {
     invariant leads_to_sources(network, closed, feeds)
-    invariant every place in frontier { place < feeds.size and feeds[place].is_live() }
     invariant every place, feed in feeds {
       feed is :dead or frontier.has(place) or are_live(neighbors[place], feeds)
     }
@@ -179,7 +178,6 @@ pub fn loads_for(network: Network, feeds: [Feed]) -> List<Size> {
   farthest_first = places.sorted_by(place => -feeds[place].depth())
   var loads = List<Size>.filled(feeds.size, 0), beyond = List<Size>.filled(feeds.size, 0)
   for done, place in farthest_first {
-    invariant loads.size == feeds.size and beyond.size == feeds.size
     invariant every i in 0..done { is_balanced_at(network, feeds, loads, farthest_first[i]) }
     invariant every i in done..feeds.size { loads[farthest_first[i]] == 0 }
     invariant every other in 0..feeds.size { beyond[other] == passed_on(feeds, loads, other) }

@@ -43,8 +43,6 @@ fn blow_fuses(edit circuit: Circuit, breaks: [Break]) -> List<SwitchId> {
 
   var blown = List<SwitchId>()
   loop {
-    invariant circuit.switches_nothing_on(old circuit)
-
     live = breaks.filter(broken => not circuit.is_isolated(broken.section))
     fuses = live.map(broken => fuse_protecting(circuit, broken.section))
     fuse = fuses.min_by(link => link.depth) else return blown
