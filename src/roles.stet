@@ -9,7 +9,16 @@ pub type Role = trainer | dispatcher | crew_leader(List<CrewId>)
 pub type Action = look | supervise | order(CrewId, Task)
 
 pub fn Role.may(self, action: Action) -> Bool {
+  claim if self is :trainer or action is :look { result }
   claim if action is :supervise { result == (self is :trainer) }
+
+  // A dispatcher may send any crew on a patrol, and a leader may send none.
+  claim if action is :order(_, :patrol(_)) { result == (self is :trainer | :dispatcher) }
+
+  // A leader may always send their own crews to switch or repair.
+  claim if self is :crew_leader(crews) and action is :order(crew, task) and task is not :patrol(_) {
+    result == crews.has(crew)
+  }
 
   // Nobody but the trainer sends a crew to switch or repair unless they lead it.
   claim if result and action is :order(crew, task) and task is not :patrol(_) {
