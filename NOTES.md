@@ -25,6 +25,8 @@
 - A job takes effect when its work ends. A close is checked then, and a repair when the crew arrives.
 - Crews that act in the same minute do so in the order in which the town lists them.
 - Opening an open switch, or closing a closed one, takes the usual time and does nothing.
+- A blown fuse shows as `blown` until a crew opens or closes it.
+- An outage ends only if the power stays on for a minute, so a flicker brings no second call.
 - A close is refused for the load that it would pick up, even if a break would have blown a fuse.
 - Canceling a job loses its progress. A crew that was on the road starts again from where it last
   stopped, and goes on with the rest of its queue.

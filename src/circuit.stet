@@ -62,6 +62,8 @@ pub fn Circuit.new(
 // Whether no path of closed switches joins this place to a source.
 pub fn Circuit.is_isolated(self, place: PlaceId) -> Bool { @feeds.get(place) is some(:dead) }
 
+pub spec fn Circuit.is_closed(self, switch: SwitchId) -> Bool { @closed.get(switch) == true }
+
 // Whether this is the same network as `before`, and all that was isolated there still is.
 pub spec fn Circuit.switches_nothing_on(self, before: Circuit) -> Bool {
   @network == before.network and every place in 0..before.feeds.size {

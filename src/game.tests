@@ -184,6 +184,7 @@ fn random_tasks(edit rng: random.Rng, breaks: [Break]) -> List<Task> {
 fn expect_same(game: Game, model: Model) {
   expect game.minute == model.minute and game.dark_minutes == model.total
   expect game.grid.circuit.closed == model.closed and game.grid.is_restored() == model.is_over()
+  expect game.grid.blown == model.blown and game.calls.latest == model.calls
   for place, has_power in model.power() {
     expect game.grid.circuit.is_isolated(place) != has_power
     expect game.grid.circuit.loads[place] == model.load(place)

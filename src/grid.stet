@@ -30,9 +30,16 @@ pub Grid is store.Row
 // The storm strikes.
 pub fn Grid.new(take circuit: Circuit, take breaks: List<Break>) -> Grid {
   claim every section: PlaceId { result.finding(section) is :unknown }
+  claim every id: SwitchId {
+    result.blown.has(id) == has_opened(old circuit, result.circuit, id)
+  }
 
   blown = blow_fuses(edit circuit, breaks)
   Grid { circuit, blown: Set.of(blown), breaks }
+}
+
+spec fn has_opened(before: Circuit, after: Circuit, switch: SwitchId) -> Bool {
+  before.is_closed(switch) and not after.is_closed(switch)
 }
 
 // Opens fuses until no break is live, and returns them. Those nearest a source go first, so a break
@@ -40,9 +47,22 @@ pub fn Grid.new(take circuit: Circuit, take breaks: List<Break>) -> Grid {
 fn blow_fuses(edit circuit: Circuit, breaks: [Break]) -> List<SwitchId> {
   claim circuit.switches_nothing_on(old circuit)
   claim every broken in breaks { circuit.is_isolated(broken.section) }
+  claim every id: SwitchId { result.has(id) == has_opened(old circuit, circuit, id) }
+  claim flow.closes_nothing(old circuit.closed, circuit.closed)
+
+  // No fuse blows unless the power has reached a break.
+  claim result.is_empty() == every broken in breaks { (old circuit).is_isolated(broken.section) }
 
   var blown = List<SwitchId>()
   loop {
+    invariant every id: SwitchId { blown.has(id) == has_opened(old circuit, circuit, id) }
+    invariant flow.closes_nothing(old circuit.closed, circuit.closed)
+    invariant if blown.is_empty() {
+      identical(circuit, old circuit)
+    } else {
+      any broken in breaks { not (old circuit).is_isolated(broken.section) }
+    }
+
     live = breaks.filter(broken => not circuit.is_isolated(broken.section))
     fuses = live.map(broken => fuse_protecting(circuit, broken.section))
     fuse = fuses.min_by(link => link.depth) else return blown
@@ -54,6 +74,8 @@ fn blow_fuses(edit circuit: Circuit, breaks: [Break]) -> List<SwitchId> {
 // The first fuse on the way from a live section to its source. A switch at a source is its breaker,
 // and acts as a fuse whatever its kind.
 fn fuse_protecting(circuit: Circuit, section: PlaceId) -> flow.Link {
+  claim circuit.is_closed(result.switch)
+
   var place = section
   loop {
     :fed(link) = circuit.feeds[place] else panic("a live section leads back to a source")
@@ -65,6 +87,10 @@ fn fuse_protecting(circuit: Circuit, section: PlaceId) -> flow.Link {
 
 pub fn Grid.open(edit self, switch: SwitchId) {
   claim @circuit.switches_nothing_on(old @circuit)
+  claim @circuit.closed == (old @circuit.closed).with_item_at(switch, false)
+
+  // A blown fuse that a crew opens is then just open, and the others stay as they were.
+  claim every id: SwitchId { @blown.has(id) == (id != switch and (old @blown).has(id)) }
 
   @circuit.open(switch)
   _ = @blown.swap_remove(switch)
@@ -76,6 +102,13 @@ pub fn Grid.close(edit self, switch: SwitchId, held: [PlaceId]) -> Bool {
   claim if fails { identical(self, old self) }
   claim if succeeds {
     every section in held { @circuit.is_isolated(section) }
+  }
+
+  // The switch ends up closed or blown, and any other is newly blown only if this opened it.
+  claim if succeeds { @circuit.is_closed(switch) != @blown.has(switch) }
+  claim every id: SwitchId {
+    id == switch
+      or @blown.has(id) == ((old @blown).has(id) or has_opened(old @circuit, @circuit, id))
   }
 
   @circuit.close(switch, held)

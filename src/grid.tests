@@ -19,6 +19,12 @@ test "a break beyond another shows only when the power comes back" {
   expect grid.blown.keys() == [church_orchard] and grid.circuit.dark_customers() == 5
 }
 
+test "a blown fuse that a crew opens is just open" {
+  var grid = after_storm([orchard, dock])
+  grid.open(church_orchard)
+  expect grid.blown.keys() == [south_dock] and not grid.circuit.closed[church_orchard]
+}
+
 test "isolating a break lets the rest of its feeder come back" {
   var grid = after_storm([church])
   grid.open(mill_church)

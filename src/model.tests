@@ -3,7 +3,8 @@
 import ./crew { Task }
 import ./game { Outcome }
 import ./grid { Break }
-import ./network { Network, Point }
+import ./network { Network, PlaceId, Point, SwitchId }
+import ./switchboard { Call }
 
 // The crew is on the first of its `tasks`, and has spent `minutes` on the trip or on the work.
 pub data ModelCrew {
@@ -14,11 +15,15 @@ pub data ModelCrew {
   outcomes: List<(Int, Outcome)> = [],
 }
 
+// `dark_for` has the number of minutes that each place's present outage has lasted.
 pub data Model {
   town: Network,
   closed: List<Bool>,
   breaks: List<Break>,
   crews: List<ModelCrew>,
+  blown: Set<SwitchId> = Set(),
+  dark_for: Map<PlaceId, Int> = Map(),
+  calls: Map<PlaceId, Call> = Map(),
   patrolled: List<Int> = [],
   minute: Int = 0,
   total: Int = 0,
@@ -86,7 +91,9 @@ fn Model.blow_fuses(edit self) {
     is_covered = nearest.any(
       ((other, _)) => beyond[other].has(section) and beyond[other].size > beyond[id].size
     )
-    if not is_covered { @closed[id] = false }
+    if is_covered { continue }
+    @closed[id] = false
+    @blown.add(id)
   }
 }
 
@@ -117,6 +124,7 @@ fn Model.close(edit self, switch: Int) -> Outcome {
   }
 
   @closed[switch] = true
+  @blown.retain(id => id != switch)
   @blow_fuses()
   if @closed == trial.closed { :done } else { :blew_fuse }
 }
@@ -136,10 +144,39 @@ fn Model.repair_minutes(self, section: Int) -> Int? {
   @breaks.first_where(broken => broken.section == section)?.repair_minutes
 }
 
+fn Model.wires_down(self, section: PlaceId) -> Size {
+  var in_sight = Set.of([section])
+  for switch in @town.switches {
+    if switch.from == section { in_sight.add(switch.to) }
+    if switch.to == section { in_sight.add(switch.from) }
+  }
+
+  in_sight.count(place => @repair_minutes(place) is not none)
+}
+
+// A section's patience runs out once its customers have waited 600 minutes between them, or an
+// hour.
+fn is_fed_up(customers: Int, minutes: Int) -> Bool {
+  customers > 0 and (customers * minutes >= 600 or minutes >= 60)
+}
+
+// Takes the calls about the minute that has just ended.
+fn Model.take_calls(edit self) {
+  for id, has_power in @power() {
+    minutes = if has_power { 0 } else { (@dark_for.get(id) else 0) + 1 }
+    @dark_for[id] = minutes
+    customers = @town.places[id].customers
+    if is_fed_up(customers, minutes) and not is_fed_up(customers, minutes - 1) {
+      @calls[id] = Call { minute: @minute, wires_down: @wires_down(id) }
+    }
+  }
+}
+
 pub fn Model.tick(edit self) {
   if @is_over() { return }
   @total += @dark()
   @minute += 1
+  @take_calls()
   for crew in 0..@crews.size {
     task = @crews[crew].tasks.first() else continue
     @crews[crew].minutes += 1
@@ -179,6 +216,7 @@ fn Model.work(edit self, crew: Int, task: Task) {
     }
     :open(switch) if minutes == 5 => {
       @closed[switch] = false
+      @blown.retain(id => id != switch)
       @end_task(crew, :done)
     }
     :close(switch) if minutes == 5 => @end_task(crew, @close(switch))
