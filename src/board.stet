@@ -1,8 +1,10 @@
 // What a visit to a drill shows. It's the same for every role, and has nothing that's still hidden.
 import json { Json }
+import ./circuit { Circuit }
 import ./crew { Crew, Job, Stage }
 import ./drill { Drill }
 import ./game { Game, Outcome, Refusal, Report }
+import ./grid { Finding, Grid }
 import ./network { Name, Network, PlaceId, Point, SwitchId, SwitchKind }
 
 pub data Board {
@@ -24,6 +26,21 @@ pub Board is Json
 
 pub fn Board.new(drill: Drill) -> Board {
   claim result.dark_minutes == drill.game.dark_minutes and result.minute == drill.game.minute
+  claim result.dark_customers == drill.game.grid.circuit.dark_customers()
+  claim result.is_restored == drill.game.grid.is_restored()
+
+  // Every source, section and switch is listed, and shown as it really is.
+  spec town = drill.game.grid.circuit.network
+  claim result.sources.size == town.sources().size
+    and every at, id in town.sources() { result.sources[at].shows(drill.game.grid.circuit, id) }
+
+  claim result.sections.size == town.sections().size and every at, id in town.sections() {
+    result.sections[at].shows(drill.game.grid.circuit, id)
+      and result.sections[at].shows_finding(drill.game.grid.finding(id))
+  }
+
+  claim result.switches.size == town.switches.size
+    and every id, view in result.switches { view.shows(drill.game.grid, id) }
 
   game = drill.game
   network = game.grid.circuit.network
@@ -47,6 +64,13 @@ pub fn Board.new(drill: Drill) -> Board {
 
 pub data SourceView { name: Name, at: Point, load_kw: Int, capacity_kw: Int }
 
+spec fn SourceView.shows(self, circuit: Circuit, id: PlaceId) -> Bool {
+  circuit.network.places.get(id) is some(source)
+    and @name == source.name
+    and @load_kw == circuit.loads[id]
+    and @capacity_kw == source.capacity_kw
+}
+
 fn source_view(game: Game, id: PlaceId) -> SourceView {
   source = game.grid.circuit.network.places[id]
   SourceView {
@@ -68,6 +92,24 @@ pub data SectionView {
   finding: Text,
   repair_minutes: Int?,
   held_by: Name?,
+}
+
+spec fn SectionView.shows(self, circuit: Circuit, id: PlaceId) -> Bool {
+  circuit.network.places.get(id) is some(section)
+    and @name == section.name
+    and @customers == section.customers
+    and @has_power == (circuit.feeds[id] is not :dead)
+    and @load_kw == circuit.loads[id]
+    and @capacity_kw == section.capacity_kw
+}
+
+spec fn SectionView.shows_finding(self, finding: Finding) -> Bool {
+  match finding {
+    :unknown => @finding == "unknown" and @repair_minutes is none
+    :clear => @finding == "clear" and @repair_minutes is none
+    :broken(minutes) => @finding == "broken" and @repair_minutes == minutes
+    :repaired => @finding == "repaired" and @repair_minutes is none
+  }
 }
 
 fn section_view(game: Game, id: PlaceId) -> SectionView {
@@ -95,6 +137,13 @@ fn section_view(game: Game, id: PlaceId) -> SectionView {
 
 pub type Position = closed | open | blown
 pub data SwitchView { name: Name, from: Name, to: Name, kind: SwitchKind, position: Position }
+
+spec fn SwitchView.shows(self, grid: Grid, id: SwitchId) -> Bool {
+  grid.circuit.network.switches.get(id) is some(switch)
+    and @name == switch.name
+    and (@position is :closed) == grid.circuit.is_closed(id)
+    and (@position is :closed or (@position is :blown) == grid.blown.has(id))
+}
 
 fn switch_view(game: Game, id: SwitchId) -> SwitchView {
   circuit = game.grid.circuit

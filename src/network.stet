@@ -37,9 +37,15 @@ pub fn Switch.joins(self, a: PlaceId, b: PlaceId) -> Bool {
 pub data Network { places: List<Place>, switches: List<Switch> }
   where every switch in switches { switch.from < places.size and switch.to < places.size }
 
-pub fn Network.sources(self) -> List<PlaceId> { @place_ids().filter(id => @places[id].is_source) }
+pub fn Network.sources(self) -> List<PlaceId> {
+  claim every id: PlaceId { result.has(id) == (@places.get(id)?.is_source == true) }
+
+  @place_ids().filter(id => @places[id].is_source)
+}
 
 pub fn Network.sections(self) -> List<PlaceId> {
+  claim every id: PlaceId { result.has(id) == (@places.get(id)?.is_source == false) }
+
   @place_ids().filter(id => not @places[id].is_source)
 }
 
