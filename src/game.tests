@@ -1,7 +1,5 @@
-import random
-import ./grid { Break }
 import ./model { Model }
-import ./network { Network, Place, Switch }
+import ./random_game
 import ./sample {
   after_storm, church, church_farm, church_orchard, dock, farm, farm_dock, mill, mill_church,
   north_mill, orchard,
@@ -129,58 +127,6 @@ test "canceling a repair releases its section, which stays broken" {
 
 // ## Random games, against the model
 
-fn random_point(edit rng: random.Rng) -> Point { Point { x: rng.below(4), y: rng.below(4) } }
-
-// Two sources and six sections, with three spare connections. Each line has little room to spare.
-fn random_town(edit rng: random.Rng) -> Network {
-  var places = List<Place>(), switches = List<Switch>()
-  for id in 0..8 {
-    places.push(Place {
-      name: "place",
-      at: random_point(edit rng),
-      is_source: id < 2,
-      capacity_kw: 1000,
-    })
-
-    if id < 2 { continue }
-
-    places[id].customers = rng.below(20)
-    places[id].demand_kw = rng.below(5)
-    upstream = rng.below(id)
-    (from, to) = if rng.below(2) == 0 { (upstream, id) } else { (id, upstream) }
-    switches.push(Switch {
-      name: "switch",
-      from,
-      to,
-      kind: if rng.below(3) == 0 { :fuse } else { :manual },
-    })
-  }
-
-  for to in 5..8 {
-    switches.push(Switch { name: "spare", from: rng.below(to), to, kind: :spare })
-  }
-
-  ordinary_day = Model(Network { places, switches }, [], [])
-  for id in 0..8 {
-    places[id].capacity_kw = ordinary_day.load(id) + rng.below(8)
-  }
-
-  Network { places, switches }
-}
-
-// Orders that are mostly at random, but often enough go to a break.
-fn random_tasks(edit rng: random.Rng, breaks: [Break]) -> List<Task> {
-  (section, switch, broken) =
-    (2 + rng.below(6), rng.below(9), breaks[rng.below(breaks.size)].section)
-  match rng.below(8) {
-    0 => [:patrol(section)]
-    1 => [:repair(section)]
-    2 | 3 => [:patrol(broken), :repair(broken)]
-    4 => [:open(switch)]
-    else => [:close(switch)]
-  }
-}
-
 fn expect_same(game: Game, model: Model) {
   expect game.minute == model.minute and game.dark_minutes == model.total
   expect game.grid.circuit.closed == model.closed and game.grid.is_restored() == model.is_over()
@@ -190,49 +136,13 @@ fn expect_same(game: Game, model: Model) {
     expect game.grid.circuit.loads[place] == model.load(place)
   }
 
-  for id, crew in model.crews {
-    reports = game.reports.filter(report => report.crew == id)
-    expect reports.map(report => (Int(report.minute), report.outcome)) == crew.outcomes
-  }
+  expect game.reports == model.reports
 }
 
-fn play_against_model(seed: u64) -> Game {
-  var rng = random.new(seed)
-  town = random_town(edit rng)
-  breaks = [2 + rng.below(3), 5 + rng.below(3)].map(section => Break {
-    section,
-    repair_minutes: 1 + rng.below(40),
-  })
-
-  depots = List.filled_by(3, _ => random_point(edit rng))
-  var game = Game(Grid(circuit.normal(town), breaks), depots.map(at => (Name("crew"), at)))
-  var model = Model(town, breaks, depots)
-  for _ in 0..50 {
-    if model.is_over() { break }
-
-    crew = rng.below(3)
-    if rng.below(10) == 0 and game.crews[crew].current is some(current) {
-      game.cancel(current.job.id)
-      model.end_task(crew, :canceled)
-    }
-
-    tasks = random_tasks(edit rng, breaks)
-    order_all(edit game, crew, tasks)
-    model.crews[crew].tasks.extend(tasks)
-
-    minutes = rng.below(16)
-    game.advance_to(game.minute + minutes)
-    for _ in 0..minutes { model.tick() }
-    expect_same(game, model)
-  }
-
-  game
-}
-
-test "a random game agrees with the model" (seed: u64) { _ = play_against_model(seed) }
+test "a random game agrees with the model" (seed: u64) { _ = random_game.play(seed, expect_same) }
 
 test "random games reach every hazard, blow fuses and are sometimes won" {
-  games = List.filled_by(30, seed => play_against_model(u64(seed)))
+  games = List.filled_by(30, seed => random_game.play(u64(seed), expect_same))
   seen = games.flat_map(game => game.reports.map(report => report.outcome))
   expect seen.any(outcome => outcome is :refused(:unsafe(:overload(_))))
   expect seen.any(outcome => outcome is :refused(:unsafe(:held(_))))

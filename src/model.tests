@@ -1,19 +1,13 @@
 // A slow, plain version of the game, written from README.md. It goes a minute at a time, finds out
 // everything by flooding the network, and uses the real code's types but none of its functions.
-import ./crew { Task }
-import ./game { Outcome }
+import ./crew { Job, Task }
+import ./game { Outcome, Report }
 import ./grid { Break }
 import ./network { Network, PlaceId, Point, SwitchId }
 import ./switchboard { Call }
 
-// The crew is on the first of its `tasks`, and has spent `minutes` on the trip or on the work.
-pub data ModelCrew {
-  at: Point,
-  tasks: List<Task> = [],
-  is_working: Bool = false,
-  minutes: Int = 0,
-  outcomes: List<(Int, Outcome)> = [],
-}
+// The crew is on the first of its `jobs`, and has spent `minutes` on the trip or on the work.
+pub data ModelCrew { at: Point, jobs: List<Job> = [], is_working: Bool = false, minutes: Int = 0 }
 
 // `dark_for` has the number of minutes that each place's present outage has lasted.
 pub data Model {
@@ -25,6 +19,9 @@ pub data Model {
   dark_for: Map<PlaceId, Int> = Map(),
   calls: Map<PlaceId, Call> = Map(),
   patrolled: List<Int> = [],
+  repaired: List<Int> = [],
+  reports: List<Report> = [],
+  job_count: Size = 0,
   minute: Int = 0,
   total: Int = 0,
 }
@@ -98,7 +95,7 @@ fn Model.blow_fuses(edit self) {
 }
 
 fn Model.held(self) -> List<Size> {
-  @crews.filter_map(crew => if crew.is_working and crew.tasks[0] is :repair(section) {
+  @crews.filter_map(crew => if crew.is_working and crew.jobs[0].task is :repair(section) {
     some(section)
   } else {
     none
@@ -129,7 +126,7 @@ fn Model.close(edit self, switch: Int) -> Outcome {
   if @closed == trial.closed { :done } else { :blew_fuse }
 }
 
-fn Model.dark(self) -> Int {
+pub fn Model.dark(self) -> Int {
   var dark = 0
   for id, has_power in @power() {
     if not has_power { dark += @town.places[id].customers }
@@ -140,7 +137,7 @@ fn Model.dark(self) -> Int {
 
 pub fn Model.is_over(self) -> Bool { @breaks.is_empty() and @dark() == 0 }
 
-fn Model.repair_minutes(self, section: Int) -> Int? {
+pub fn Model.repair_minutes(self, section: Int) -> Int? {
   @breaks.first_where(broken => broken.section == section)?.repair_minutes
 }
 
@@ -178,20 +175,24 @@ pub fn Model.tick(edit self) {
   @minute += 1
   @take_calls()
   for crew in 0..@crews.size {
-    task = @crews[crew].tasks.first() else continue
+    task = @crews[crew].jobs.first()?.task else continue
     @crews[crew].minutes += 1
     if @crews[crew].is_working { @work(crew, task) } else { @drive(crew, task) }
   }
 }
 
-fn Model.drive(edit self, crew: Int, task: Task) {
+pub fn Model.site(self, task: Task) -> Point {
   (one, other) = match task {
     :patrol(section) | :repair(section) => (section, section)
     :open(id) | :close(id) => (@town.switches[id].from, @town.switches[id].to)
   }
 
-  (a, b, start) = (@town.places[one].at, @town.places[other].at, @crews[crew].at)
-  site = Point { x: (a.x + b.x) / 2, y: (a.y + b.y) / 2 }
+  (a, b) = (@town.places[one].at, @town.places[other].at)
+  Point { x: (a.x + b.x) / 2, y: (a.y + b.y) / 2 }
+}
+
+fn Model.drive(edit self, crew: Int, task: Task) {
+  (start, site) = (@crews[crew].at, @site(task))
   if @crews[crew].minutes <= (site.x - start.x).abs() + (site.y - start.y).abs() { return }
 
   @crews[crew].at = site
@@ -222,20 +223,36 @@ fn Model.work(edit self, crew: Int, task: Task) {
     :close(switch) if minutes == 5 => @end_task(crew, @close(switch))
     :repair(section) if @repair_minutes(section) == minutes => {
       @breaks.retain(broken => broken.section != section)
+      @repaired.push(section)
       @end_task(crew, :done)
     }
     else => {}
   }
 }
 
-pub fn Model.end_task(edit self, id: Int, outcome: Outcome) {
-  edit crew = @crews[id]
-  _ = crew.tasks.remove(0)
-  crew.is_working = false
-  crew.minutes = 0
-  crew.outcomes.push((@minute, outcome))
-  if outcome is :refused(_) {
-    crew.outcomes.grow_by(crew.tasks.count(task => task is not :patrol(_)), (@minute, :dropped))
-    crew.tasks.retain(task => task is :patrol(_))
+fn Model.end_task(edit self, id: Int, outcome: Outcome) {
+  @report(id, @crews[id].jobs.remove(0), outcome)
+  @crews[id].is_working = false
+  @crews[id].minutes = 0
+  if outcome is not :refused(_) { return }
+
+  for job in replace(edit @crews[id].jobs, []) {
+    if job.task is :patrol(_) { @crews[id].jobs.push(job) } else { @report(id, job, :dropped) }
   }
+}
+
+fn Model.report(edit self, crew: Int, job: Job, outcome: Outcome) {
+  @reports.push(Report { minute: @minute, crew, job, outcome })
+}
+
+pub fn Model.order(edit self, crew: Int, task: Task) -> Size {
+  @job_count += 1
+  @crews[crew].jobs.push(Job { id: @job_count, task })
+  @job_count
+}
+
+// Cancels the job at that position in the crew's list.
+pub fn Model.cancel(edit self, crew: Int, position: Int) {
+  if position == 0 { return @end_task(crew, :canceled) }
+  @report(crew, @crews[crew].jobs.remove(position), :canceled)
 }
