@@ -106,9 +106,13 @@ pub fn Circuit.open(edit self, switch: SwitchId) {
   @loads = loads
 }
 
-pub fn Circuit.dark_customers(self) -> Size {
-  claim result == range_list(0, @feeds.size)
+pub spec fn Circuit.customers_without_power(self) -> Int {
+  range_list(0, @feeds.size)
     .sum(place => if @is_isolated(place) { @network.places[place].customers } else { 0 })
+}
+
+pub fn Circuit.dark_customers(self) -> Size {
+  claim result == @customers_without_power()
 
   var dark = 0
   for id, place in @network.places {

@@ -1,4 +1,6 @@
 // A drill as it's played. This has no clock of its own, and is told what minute it is.
+part timeline
+
 import server/store
 import ./circuit { Hazard }
 import ./crew { Assignment, Crew, Job, Task, patrol_minutes, switching_minutes }
@@ -53,7 +55,7 @@ pub type Game {
   }
 
   // Only the passing of time changes the total.
-  claim every method except [advance_to, wait_until] {
+  claim every method except [advance_to, play_until, wait_until] {
     @minute == old @minute and @dark_minutes == old @dark_minutes
   }
 
@@ -109,12 +111,44 @@ pub fn Game.cancel(edit self, id: Int) {
 pub fn Game.advance_to(edit self, minute: Size) {
   claim @minute >= old @minute and @dark_minutes >= old @dark_minutes
   claim @minute == max(minute, old @minute) or @grid.is_restored()
+  claim @minute <= max(minute, old @minute)
 
+  // It reaches the same state as going minute by minute does, and each of those minutes adds
+  // exactly its dark customers to the total.
+  claim (old self).as_of(minute) is some(slow) and @is_in_step_with(slow)
+  claim @dark_minutes == old @dark_minutes + (old self).dark_minutes_until(minute)
+
+  spec start = self
   while @minute < minute and not @grid.is_restored() {
+    invariant start.minute <= @minute <= max(minute, start.minute)
+    invariant start.as_of(@minute) is some(slow)
+      and @is_in_step_with(slow)
+      and (@minute == minute or identical(self, slow))
+    invariant @dark_minutes == start.dark_minutes + start.dark_minutes_until(@minute)
+
     next_due = @crews.filter_map(crew => crew.current?.until).min() else minute
-    @wait_until(min(next_due, minute))
-    for crew in 0..@crews.size { @act_if_due(crew) }
+    stop = min(next_due, minute)
+    proof quiet_minutes(start, self, @minute, stop - 1)
+    prove stop <= @minute
+      or start.dark_minutes_until(stop)
+        == start.dark_minutes_until(@minute)
+          + (stop - @minute) * @grid.circuit.customers_without_power()
+    @play_until(stop)
   }
+
+  proof quiet_minutes(start, self, @minute, minute)
+}
+
+// Waits for that minute, and then has the crews that are due act, in the town's order.
+fn Game.play_until(edit self, minute: Size) {
+  require minute > @minute
+  claim @minute == minute
+  claim @dark_minutes
+    == old @dark_minutes + (minute - old @minute) * (old @grid).circuit.customers_without_power()
+  claim (old self).has_crew_due_by(minute) or @is_in_step_with(old self)
+
+  @wait_until(minute)
+  for crew in 0..@crews.size { @act_if_due(crew) }
 }
 
 // Passes minutes in which the grid doesn't change.

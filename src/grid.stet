@@ -137,7 +137,15 @@ pub fn Grid.finding(self, section: PlaceId) -> Finding {
 }
 
 // Whether every break is repaired and every customer has power.
-pub fn Grid.is_restored(self) -> Bool { @breaks.is_empty() and @circuit.dark_customers() == 0 }
+pub spec fn Grid.is_whole_and_lit(self) -> Bool {
+  @breaks.size == 0 and @circuit.customers_without_power() == 0
+}
+
+pub fn Grid.is_restored(self) -> Bool {
+  claim result == @is_whole_and_lit()
+
+  @breaks.is_empty() and @circuit.dark_customers() == 0
+}
 
 // Counts the breaks on this section, and on those that share a switch with it.
 pub fn Grid.count_breaks_near(self, section: PlaceId) -> Size {
