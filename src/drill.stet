@@ -8,6 +8,11 @@ pub type SecondsPerMinute = Int where 1 <= it <= 3600
 // The game was at `minute` at the moment `since`.
 pub data RunningClock { since: Moment, minute: Size, pace: SecondsPerMinute }
 
+// Whether `now` falls in that minute of the game.
+spec fn RunningClock.shows(self, minute: Int, now: Moment) -> Bool {
+  (minute - @minute) * @pace <= (now - @since).seconds() < (minute + 1 - @minute) * @pace
+}
+
 // `clock` is none while the drill is paused.
 pub data Drill { title: Title, game: Game, clock: RunningClock? = none }
 
@@ -16,6 +21,19 @@ pub fn Drill.new(take title: Title, take game: Game) -> Drill { Drill { title, g
 pub fn Drill.pace(self) -> SecondsPerMinute? { @clock?.pace }
 
 pub fn Drill.catch_up(edit self, now: Moment) {
+  claim @clock == old @clock and @game.has_played_on_from(old @game)
+  claim if @clock is none { identical(self, old self) }
+
+  // The game never gets ahead of the clock, and only falls behind it by ending.
+  claim if @clock is some(clock) {
+    every minute: Int {
+      if clock.shows(minute, now) {
+        @game.minute <= max(minute, old @game.minute)
+          and (@game.minute >= minute or now < clock.since or @game.is_over())
+      }
+    }
+  }
+
   clock = @clock else return
   if now < clock.since { return }  // The machine's clock has been set back.
   @game.advance_to(clock.minute + (now - clock.since).seconds() / clock.pace)
@@ -23,6 +41,11 @@ pub fn Drill.catch_up(edit self, now: Moment) {
 
 // Runs the clock at that pace from now on, or pauses it if there's none.
 pub fn Drill.set_pace(edit self, pace: SecondsPerMinute?, now: Moment) {
+  claim @pace() == pace and @game.has_played_on_from(old @game)
+
+  // A new pace applies from the minute that the game is in, so the clock doesn't jump.
+  claim if @clock is some(clock) { @clock == old @clock or clock.shows(@game.minute, now) }
+
   @catch_up(now)
 
   // A change starts the current minute again, so repeating a request mustn't count as one.
@@ -31,6 +54,9 @@ pub fn Drill.set_pace(edit self, pace: SecondsPerMinute?, now: Moment) {
 }
 
 pub fn Drill.skip(edit self, minutes: Size) {
+  claim @game.has_played_on_from(old @game)
+  claim @game.minute == old @game.minute + minutes or @game.is_over()
+
   @game.advance_to(@game.minute + minutes)
   if edit @clock is some(clock) { clock.minute += minutes }
 }

@@ -117,6 +117,7 @@ pub fn Game.advance_to(edit self, minute: Size) {
   // exactly its dark customers to the total.
   claim (old self).as_of(minute) is some(slow) and @is_in_step_with(slow)
   claim @dark_minutes == old @dark_minutes + (old self).dark_minutes_until(minute)
+  claim @has_played_on_from(old self)
 
   spec start = self
   while @minute < minute and not @grid.is_restored() {

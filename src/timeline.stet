@@ -28,15 +28,22 @@ fn Game.played_until(self, minute: Size) -> Game? {
   game
 }
 
-spec fn Game.is_over(self) -> Bool { @grid.is_whole_and_lit() }
+pub spec fn Game.is_over(self) -> Bool { @grid.is_whole_and_lit() }
 
 // Adds up the customers who are dark in each minute from now until that one.
 pub spec fn Game.dark_minutes_until(self, minute: Int) -> Int {
   decreases minute - @minute
+  claim result >= 0
 
   if minute <= @minute { return 0 }
   earlier = @as_of(minute - 1) else return 0
   @dark_minutes_until(minute - 1) + earlier.grid.circuit.customers_without_power()
+}
+
+// Whether the total has grown by just the dark customers of the minutes since `earlier`.
+pub spec fn Game.has_played_on_from(self, earlier: Game) -> Bool {
+  @minute >= earlier.minute
+    and @dark_minutes == earlier.dark_minutes + earlier.dark_minutes_until(@minute)
 }
 
 // While no crew is due, the game stands still, and each minute adds the same number to the total.
