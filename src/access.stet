@@ -4,6 +4,9 @@ part of state
 // Someone who isn't in the drill gets 404, as if it didn't exist.
 fn State.permit(self, member: Str, id: Str, action: Action) {
   claim succeeds == (@seats.row((id, member)) is some(seat) and seat.role.may(action))
+  claim if fails refusal {
+    refusal.status == if @seats.row((id, member)) is none { 404 } else { 403 }
+  }
 
   seat = error.found(@seats.get((id, member)))
   if not seat.role.may(action) {
@@ -11,15 +14,35 @@ fn State.permit(self, member: Str, id: Str, action: Action) {
   }
 }
 
+// Whether that drill has the same people in both states, and differs only in breaks that were
+// hidden when it was saved and still are `now`.
+pub spec fn State.looks_like(self, other: State, id: Str, now: Moment) -> Bool {
+  identical(@seats, other.seats)
+    and @drills.get(id) is some(saved)
+    and other.drills.get(id) is some(other_saved)
+    and saved.looks_like(other_saved)
+    and saved.caught_up(now) is some(present)
+    and other_saved.caught_up(now) is some(other_present)
+    and present.looks_like(other_present)
+}
+
 // ## Reading
 
 // Returns the drill as it was last saved, which is enough to look up its names.
 pub fn State.drill_for(self, caller: SignedIn<Text>, id: Str, action: Action) -> Drill {
+  claim if succeeds { @drills.get(id) is some(saved) and identical(result, saved) }
+
   @permit(caller.id, id, action)
   @drills.get(id) else panic("a drill's seats are deleted with it")
 }
 
 pub fn State.drill_at(self, now: Moment, caller: SignedIn<Text>, id: Str, action: Action) -> Drill {
+  claim if succeeds {
+    @drills.get(id) is some(saved)
+      and saved.caught_up(now) is some(present)
+      and identical(result, present)
+  }
+
   var drill = @drill_for(caller, id, action)
   drill.catch_up(now)
   drill
@@ -51,7 +74,7 @@ pub fn State.add_drill(edit self, edit tx: Tx, take drill: Drill) -> Text {
 }
 
 // Brings the drill up to the present first, so that no order takes effect in the past.
-pub fn State.change_drill<R: Owned, E>(
+pub inline fn State.change_drill<R: Owned, E>(
   edit self,
   tx: Tx,
   id: Str,

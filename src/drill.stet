@@ -20,6 +20,18 @@ pub fn Drill.new(take title: Title, take game: Game) -> Drill { Drill { title, g
 
 pub fn Drill.pace(self) -> SecondsPerMinute? { @clock?.pace }
 
+// Whether the two drills differ only in breaks that are still hidden.
+pub spec fn Drill.looks_like(self, other: Drill) -> Bool {
+  Drill { title, game, clock } = other
+  @title == title and @game.looks_like(game) and @clock == clock
+}
+
+pub fn Drill.caught_up(self, now: Moment) -> Drill? {
+  var drill = copy self
+  drill.catch_up(now)
+  drill
+}
+
 pub fn Drill.catch_up(edit self, now: Moment) {
   claim @clock == old @clock and @game.has_played_on_from(old @game)
   claim if @clock is none { identical(self, old self) }

@@ -5,7 +5,7 @@ import server/verbs { Verbs }
 import ./board { Board }
 import ./drill { Drill }
 import ./scenario { Scenario }
-import ./state { database }
+import ./state { database, State }
 
 pub fn add_routes(edit router: http.Router<Text>) {
   router.with(http.Options { max_body: 1 << 20 }, group => group.write("POST /drills", create))
@@ -34,9 +34,14 @@ fn list(caller: SignedIn<Text>, request: Request, cursor: Cursor) -> Listing {
   })
 }
 
+// secrecy.stet's proof covers `board_in`, so keep all of this handler's logic there.
 fn show(caller: SignedIn<Text>, request: Request, id: Str) -> Board {
   now = Clock.now()
-  database.read(request, state => Board(state.drill_at(now, caller, id, :look)))
+  database.read(request, state => board_in(state, now, caller, id))
+}
+
+pub inline fn board_in(state: State, now: Moment, caller: SignedIn<Text>, id: Str) -> Board {
+  Board(state.drill_at(now, caller, id, :look))
 }
 
 fn delete(caller: SignedIn<Text>, request: Request, id: Str) -> Response {

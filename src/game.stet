@@ -67,11 +67,31 @@ pub fn Game.new(take grid: Grid, crews: [(Name, Point)]) -> Game {
 
 pub fn Game.find_crew(self, name: Str) -> CrewId? { @crews.find_where(crew => crew.name == name) }
 
+// Whether the two games differ only in breaks that are still hidden.
+pub spec fn Game.looks_like(self, other: Game) -> Bool {
+  Game { grid, crews, calls, reports, minute, dark_minutes, job_count } = other
+  @grid.looks_like(grid)
+    and identical(@calls, calls)
+    and @crews == crews
+    and @reports == reports
+    and @minute == minute
+    and @dark_minutes == dark_minutes
+    and @job_count == job_count
+}
+
 // ## Orders
 
 // Adds a job to the end of a crew's queue, and returns its id. Whether it's safe is decided on
 // site, since the grid may change before the crew gets there.
 pub fn Game.order(edit self, crew: CrewId, task: Task) -> Size {
+  claim if (old self).is_over() {
+    fails :game_over
+  } else if old @job_count >= max_jobs {
+    fails :too_many_jobs
+  } else {
+    succeeds and result == old @job_count + 1
+  }
+
   if @grid.is_restored() { fail OrderError.game_over }
   if @job_count >= max_jobs { fail OrderError.too_many_jobs }
 
@@ -82,8 +102,10 @@ pub fn Game.order(edit self, crew: CrewId, task: Task) -> Size {
 }
 
 // Finds a job that hasn't ended, and the crew that has it.
-pub fn Game.find_job(self, id: Int) -> (CrewId, Job)? {
-  for crew_id, crew in @crews {
+pub fn Game.find_job(self, id: Int) -> (CrewId, Job)? { find_job_among(@crews, id) }
+
+fn find_job_among(crews: [Crew], id: Int) -> (CrewId, Job)? {
+  for crew_id, crew in crews {
     if crew.current is some(current) and current.job.id == id { return (crew_id, current.job) }
     if crew.queue.first_where(job => job.id == id) is some(job) { return (crew_id, job) }
   }
@@ -94,6 +116,14 @@ pub fn Game.find_job(self, id: Int) -> (CrewId, Job)? {
 // Calls a job off. Any travel or work that it had under way is lost, and a held section is
 // released.
 pub fn Game.cancel(edit self, id: Int) {
+  claim if (old self).is_over() {
+    fails :game_over
+  } else if (old self).find_job(id) is none {
+    fails :no_such_job
+  } else {
+    succeeds
+  }
+
   if @grid.is_restored() { fail OrderError.game_over }
   (crew, job) = @find_job(id) else fail OrderError.no_such_job
 
@@ -195,6 +225,17 @@ fn Game.arrive(edit self, crew: CrewId, job: Job) {
 
 // Returns how long a repair will take, or fails with the reason why it can't begin.
 fn Game.permit_repair(self, section: PlaceId) -> Int {
+  // The answer depends only on what the board shows, and a repair that's safe always begins.
+  claim if not @grid.circuit.is_isolated(section) {
+    fails :not_isolated
+  } else if any crew in @crews { crew.held_section() == section } {
+    fails :unsafe(:held(section))
+  } else if @grid.finding(section) is :broken(needed) {
+    succeeds and result == needed
+  } else {
+    fails :no_break_found
+  }
+
   if not @grid.circuit.is_isolated(section) { fail Refusal.not_isolated }
   if @held_sections().has(section) { fail Refusal.unsafe(:held(section)) }
 

@@ -136,6 +136,28 @@ pub fn Grid.finding(self, section: PlaceId) -> Finding {
   if @repaired.has(section) { :repaired } else { :clear }
 }
 
+// Whether the two grids differ only in the breaks on sections that no patrol has visited. Players
+// may know whether any break is left, since the drill doesn't end until none is.
+pub spec fn Grid.looks_like(self, other: Grid) -> Bool {
+  identical(@circuit, other.circuit)
+    and identical(@blown, other.blown)
+    and identical(@patrolled, other.patrolled)
+    and identical(@repaired, other.repaired)
+    and (@breaks.size == 0) == (other.breaks.size == 0)
+    and every section in @patrolled { @break_on(section) == other.break_on(section) }
+}
+
+spec fn Grid.break_on(self, section: PlaceId) -> RepairMinutes? {
+  @breaks.first_where(broken => broken.section == section)?.repair_minutes
+}
+
+pub proof fn findings_hide_breaks(one: Grid, other: Grid) {
+  about one.looks_like(other)
+  claim if one.looks_like(other) {
+    every section: PlaceId { one.finding(section) == other.finding(section) }
+  }
+}
+
 // Whether every break is repaired and every customer has power.
 pub spec fn Grid.is_whole_and_lit(self) -> Bool {
   @breaks.size == 0 and @circuit.customers_without_power() == 0

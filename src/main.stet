@@ -13,6 +13,7 @@ import ./accounts
 import ./drills
 import ./orders
 import ./players
+import ./secrecy
 import ./state { database }
 import ./trainer
 
