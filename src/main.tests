@@ -306,6 +306,50 @@ test "nobody else can tell that Ann has a drill" with scenarios {
   })
 }
 
+// Each player tries to order each job, and to cancel it while the crew is on the road.
+fn order_and_cancel_every_job(team: Team) {
+  Team { path, trainer, dispatcher, leader } = team
+  for player in [dispatcher, leader] {
+    for task in ["patrol", "repair", "open", "close"] {
+      for target in ["Mill", "Farm", "A", "B", "C"] {
+        reply = order(player, path, "Red", task, target)
+        if reply.status() != 201 { continue }
+        expect trainer.post("{path}/skip", `{"minutes":1}`).status() == 204
+        expect player.get(path).status() == 200
+        expect player.delete("{path}/jobs/{reply.int_at("id")}").status() == 204
+      }
+    }
+  }
+}
+
+// The break is on Farm in one world and on Mill in the other, which cause the same outage and
+// calls. The test fails if a player is sent anything different, here or by any other route.
+test "no reply tells a player where a break is before a patrol does" with scenarios {
+  set_time_limit(5m)
+  two_worlds.run(with_server, worlds => {
+    (trainer, dispatcher, leader) = (sign_up("ann"), sign_up("bo"), sign_up("cy"))
+    elsewhere = hamlet().replace(`"Farm","repair_minutes":60`, `"Mill","repair_minutes":7`)
+    created = worlds.secretly_either(
+      owner: trainer,
+      outsiders: [dispatcher, leader],
+      () => trainer.post("/drills", hamlet()),
+      () => trainer.post("/drills", elsewhere),
+    )
+
+    path = "/drills/{created.text_at("id")}"
+    expect trainer.put("{path}/players/bo", as_dispatcher).status() == 204
+    expect trainer.put("{path}/players/cy", as_red_leader).status() == 204
+    order_and_cancel_every_job(Team { path, trainer, dispatcher, leader })
+
+    // These run to their end, and each is refused on site or blows the same fuse in both worlds.
+    for (task, target) in [("repair", "Farm"), ("repair", "Mill"), ("close", "C"), ("close", "A")] {
+      expect order(leader, path, "Red", task, target).status() == 201
+      expect trainer.post("{path}/skip", `{"minutes":15}`).status() == 204
+      expect not leader.get(path).contains(`"current"`)
+    }
+  })
+}
+
 test "an old session needs the password to delete the account" with scenarios {
   with_server(() => {
     ann = sign_up("ann")
