@@ -1,9 +1,13 @@
 // Routes read and change drills only through these functions, which check the caller's role.
 part of state
 
+spec fn State.allows(self, member: Str, id: Str, action: Action) -> Bool {
+  @seats.row((id, member)) is some(seat) and seat.role.may(action)
+}
+
 // Someone who isn't in the drill gets 404, as if it didn't exist.
 fn State.permit(self, member: Str, id: Str, action: Action) {
-  claim succeeds == (@seats.row((id, member)) is some(seat) and seat.role.may(action))
+  claim succeeds == @allows(member, id, action)
   claim if fails refusal {
     refusal.status == if @seats.row((id, member)) is none { 404 } else { 403 }
   }
@@ -30,6 +34,7 @@ pub spec fn State.looks_like(self, other: State, id: Str, now: Moment) -> Bool {
 
 // Returns the drill as it was last saved, which is enough to look up its names.
 pub fn State.drill_for(self, caller: SignedIn<Text>, id: Str, action: Action) -> Drill {
+  claim succeeds == @allows(caller.id, id, action)
   claim if succeeds { @drills.get(id) is some(saved) and identical(result, saved) }
 
   @permit(caller.id, id, action)
@@ -37,6 +42,7 @@ pub fn State.drill_for(self, caller: SignedIn<Text>, id: Str, action: Action) ->
 }
 
 pub fn State.drill_at(self, now: Moment, caller: SignedIn<Text>, id: Str, action: Action) -> Drill {
+  claim succeeds == @allows(caller.id, id, action)
   claim if succeeds {
     @drills.get(id) is some(saved)
       and saved.caught_up(now) is some(present)
@@ -49,6 +55,8 @@ pub fn State.drill_at(self, now: Moment, caller: SignedIn<Text>, id: Str, action
 }
 
 pub fn State.seats_in(self, caller: SignedIn<Text>, id: Str) -> List<Seat> {
+  claim succeeds == @allows(caller.id, id, :look)
+
   @permit(caller.id, id, :look)
   @seats.all().under(id).values()
 }
@@ -81,6 +89,8 @@ pub inline fn State.change_drill<R: Owned, E>(
   action: Action,
   change: fn(edit Drill) -> R fails E,
 ) -> R {
+  claim if succeeds { (old self).allows(tx.user_id, id, action) }
+
   @permit(tx.user_id, id, action)
   var drill = @drills.get(id) else panic("a drill's seats are deleted with it")
   drill.catch_up(tx.now)
@@ -90,6 +100,8 @@ pub inline fn State.change_drill<R: Owned, E>(
 }
 
 pub fn State.remove_drill(edit self, tx: Tx, id: Str) {
+  claim succeeds == (old self).allows(tx.user_id, id, :supervise)
+
   @permit(tx.user_id, id, :supervise)
   @erase_drill(id)
 }
@@ -97,6 +109,7 @@ pub fn State.remove_drill(edit self, tx: Tx, id: Str) {
 // Adds a player, or changes their role.
 pub fn State.seat_player(edit self, tx: Tx, id: Str, name: Str, take role: Role) {
   require role is not :trainer
+  claim if succeeds { (old self).allows(tx.user_id, id, :supervise) }
 
   @permit(tx.user_id, id, :supervise)
   member = error.found(tx.members.by_name(name))

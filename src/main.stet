@@ -10,12 +10,32 @@ import server/http
 import server/members
 import server/saved_state
 import ./accounts
+import ./drill { Drill }
 import ./drills
+import ./game { Game }
+import ./grid { Grid }
 import ./orders
 import ./players
 import ./secrecy
-import ./state { database }
+import ./state { database, State }
 import ./trainer
+
+// Only these routes do these things, and each has first been given the permission for just that.
+claim before Game.order(_, crew, task) inside orders.order_in {
+  any State.permit(action: action) returned _ { action == :order(crew, task) }
+}
+
+claim before Game.cancel(_, id) inside orders.cancel_in {
+  any Game.find_job(_, asked) returned some((crew, job)) {
+    asked == id and any State.permit(action: action) returned _ { action == :order(crew, job.task) }
+  }
+}
+
+claim before Drill.skip inside trainer.skip { is_supervising() }
+claim before Drill.set_pace inside trainer.run_clock, trainer.pause { is_supervising() }
+claim before Grid.unrepaired_breaks inside trainer.show_breaks { is_supervising() }
+
+spec fn is_supervising() -> Bool { State.permit(action: :supervise) returned _ }
 
 fn add_routes(edit router: http.Router<Text>) {
   accounts.add_routes(edit router)

@@ -68,6 +68,16 @@ pub State is saved_state.Stored {
 
     tx.guard_rule("only the trainer chooses the players", by_trainer)
 
+    run_by_trainer = drills.all_changes(before.drills, (id, was, now) => {
+      if before.seats.get((id, tx.user_id))?.role == :trainer { return true }
+      earlier = was else return true
+      later = now else return false
+      later.clock == earlier.clock
+        and (earlier.clock is not none or later.game.minute == earlier.game.minute)
+    })
+
+    tx.guard_rule("only the trainer runs the clock or deletes the drill", run_by_trainer)
+
     only_forward = drills.all_changes(before.drills, (_, was, now) => {
       (some(earlier), some(later)) = (was, now) else return true
       later.game.minute >= earlier.game.minute

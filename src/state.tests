@@ -1,12 +1,19 @@
 // These tests break each rule in `State.rules` on purpose. The routes never do, so nothing else
 // would notice if a rule were weakened or removed.
 import ./game { Game }
+import ./network { Point }
 import ./sample
 
 fn drill_at(minute: Size) -> Drill {
-  var game = Game(sample.after_storm([sample.farm]), [])
+  var game = Game(sample.after_storm([sample.farm]), [("Red", Point { x: 0, y: 0 })])
   game.advance_to(minute)
   Drill("Storm", game)
+}
+
+fn with_a_patrol() -> Drill {
+  var drill = drill_at(5)
+  _ = drill.game.order(0, :patrol(sample.farm)) catch _ { panic("the drill isn't over") }
+  drill
 }
 
 fn seat(edit state: State, id: Str, member: Str, role: Role) {
@@ -31,7 +38,8 @@ fn is_allowed(user_id: Str, make_edit: fn(edit State)) -> Bool {
 }
 
 test "only the people in a drill can change it" {
-  expect is_allowed("bo", state => state.drills.put("storm", drill_at(6)))
+  expect is_allowed("bo", state => state.drills.put("storm", with_a_patrol()))
+  expect not is_allowed("cy", state => state.drills.put("storm", with_a_patrol()))
   expect not is_allowed("cy", state => state.drills.put("storm", drill_at(6)))
   expect not is_allowed("cy", state => state.drills.remove("storm"))
 }
@@ -40,11 +48,24 @@ test "only the trainer chooses the players" {
   expect is_allowed("ann", state => seat(edit state, "storm", "cy", :dispatcher))
   expect is_allowed("bo", state => state.seats.remove(("storm", "bo")))
   expect not is_allowed("bo", state => seat(edit state, "storm", "bo", :trainer))
+  expect not is_allowed("bo", state => state.seats.remove(("storm", "ann")))
   expect not is_allowed("bo", state => state.erase_drill("storm"))
   expect not is_allowed("cy", state => seat(edit state, "storm", "cy", :dispatcher))
 }
 
+test "only the trainer runs the clock or deletes the drill" {
+  var running = drill_at(5)
+  running.set_pace(60, Moment.epoch())
+  (member, may) = each(("ann", true), ("bo", false))
+  expect is_allowed(member, state => state.drills.put("storm", running)) == may
+  expect is_allowed(member, state => state.drills.put("storm", drill_at(6))) == may
+  expect is_allowed(member, state => state.drills.remove("storm")) == may
+}
+
 test "a drill's minutes are never taken back" {
+  var smaller_total = Game(sample.after_storm([sample.orchard]), [])
+  smaller_total.advance_to(6)
+  expect not is_allowed("ann", state => state.drills.put("storm", Drill("Storm", smaller_total)))
   expect not is_allowed("ann", state => state.drills.put("storm", drill_at(4)))
 }
 
