@@ -12,3 +12,4 @@ limits src/main.stet
   // These two give away breaks that no patrol has found.
   only src/trainer may use src/grid.Grid.unrepaired_breaks
   only src/switchboard may use src/grid.Grid.count_breaks_near
+  nobody may use saved_state.Tx.skip_proof

@@ -66,7 +66,8 @@ pub State is saved_state.Stored {
       is_leaving or is_founding or before.seats.get((id, tx.user_id))?.role == :trainer
     })
 
-    tx.guard_rule("only the trainer chooses the players", by_trainer)
+    kept_by_trainer = tx.keeps_rule("only the trainer chooses the players", by_trainer)
+    proved require kept_by_trainer
 
     run_by_trainer = drills.all_changes(before.drills, (id, was, now) => {
       if before.seats.get((id, tx.user_id))?.role == :trainer { return true }
