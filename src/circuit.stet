@@ -32,6 +32,16 @@ pub Circuit is StandIn {
   }
 }
 
+// Whether there's any circuit with those switches closed and those sections isolated. Every circuit
+// is radial and within its capacities.
+pub spec fn is_safe(network: Network, closed: [Bool], held: [PlaceId]) -> Bool {
+  any circuit: Circuit { circuit.fits(network, closed, held) }
+}
+
+spec fn Circuit.fits(self, network: Network, closed: [Bool], held: [PlaceId]) -> Bool {
+  @network == network and @closed == closed and every section in held { @is_isolated(section) }
+}
+
 // Fails with a Hazard if those switches can't be closed while crews hold the `held` sections.
 pub fn Circuit.new(
   take network: Network,
@@ -44,7 +54,17 @@ pub fn Circuit.new(
     every section in held { result.is_isolated(section) }
   }
 
+  claim if is_safe(network, closed, held) { succeeds }
+
   feeds = flow.trace_feeds(network, closed)
+  prove every safe: Circuit {
+    if safe.fits(network, closed, held) {
+      safe.has_all_of(feeds) and flow.is_radial(network, closed, feeds)
+    }
+  } by {
+    traces_alike(safe, feeds)
+  }
+
   if held.first_where(section => feeds[section].is_live()) is some(section) {
     fail Hazard.held(section)
   }
@@ -52,6 +72,14 @@ pub fn Circuit.new(
   if not flow.is_radial(network, closed, feeds) { fail Hazard.parallel }
 
   loads = flow.loads_for(network, feeds)
+  prove every safe: Circuit {
+    if safe.fits(network, closed, held) {
+      every place, load in loads { load <= network.places[place].capacity_kw }
+    }
+  } by {
+    loads_alike(safe, feeds, loads)
+  }
+
   for place, load in loads {
     if load > network.places[place].capacity_kw { fail Hazard.overload(place) }
   }
@@ -78,6 +106,8 @@ pub fn Circuit.close(edit self, switch: SwitchId, held: [PlaceId]) {
   claim if succeeds {
     every section in held { @is_isolated(section) }
   }
+
+  claim if is_safe(old @network, (old @closed).with_item_at(switch, true), held) { succeeds }
 
   var closed = copy @closed
   closed[switch] = true
@@ -126,4 +156,35 @@ pub fn Circuit.dark_customers(self) -> Size {
 pub fn normal(take network: Network) -> Circuit {
   closed = network.switches.map(switch => switch.kind is not :spare)
   Circuit(network, closed)
+}
+
+// ## Why a safe circuit is never refused
+
+spec fn Circuit.has_all_of(self, feeds: [Feed]) -> Bool {
+  feeds.size == @feeds.size
+    and every place, feed in feeds { feed is :dead or feed == @feeds[place] }
+}
+
+// Tracing a circuit's switches again finds no new feed, and so no parallel path.
+proof fn traces_alike(circuit: Circuit, feeds: [Feed]) {
+  require flow.is_traced(circuit.network, circuit.closed, feeds)
+  claim circuit.has_all_of(feeds) and flow.is_radial(circuit.network, circuit.closed, feeds)
+
+  prove every place, feed in feeds { feed is :dead or feed == circuit.feeds[place] } by {
+    flow.opening_keeps_feed(
+      circuit.network, circuit.closed, circuit.feeds, circuit.closed, feeds, place,
+    )
+  }
+}
+
+// Nor does adding up the loads of those feeds find an overload.
+proof fn loads_alike(circuit: Circuit, feeds: [Feed], loads: [Size]) {
+  require circuit.has_all_of(feeds), flow.is_balanced(circuit.network, feeds, loads)
+  claim every place, load in loads { load <= circuit.network.places[place].capacity_kw }
+
+  prove every place, load in loads { load <= circuit.loads[place] } by {
+    flow.shedding_lowers_load(
+      circuit.network, circuit.closed, circuit.feeds, circuit.loads, feeds, loads, place,
+    )
+  }
 }

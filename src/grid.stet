@@ -104,6 +104,15 @@ pub fn Grid.close(edit self, switch: SwitchId, held: [PlaceId]) -> Bool {
     every section in held { @circuit.is_isolated(section) }
   }
 
+  // A safe close is never refused.
+  claim if circuit.is_safe(
+    old @circuit.network,
+    (old @circuit.closed).with_item_at(switch, true),
+    held,
+  ) {
+    succeeds
+  }
+
   // The switch ends up closed or blown, and any other is newly blown only if this opened it.
   claim if succeeds { @circuit.is_closed(switch) != @blown.has(switch) }
   claim every id: SwitchId {
