@@ -254,6 +254,29 @@ test "a running drill goes on between visits, even while the server is down" wit
   })
 }
 
+test "visits and orders in the middle of a minute leave the total exact" with scenarios {
+  with_server(() => {
+    Team { path, trainer, dispatcher, .. } = new_team()
+    expect trainer.put("{path}/clock", `{"seconds_per_minute":60}`).status() == 204
+    for visit in 1..=12 {
+      wait(25s)
+      expect dispatcher.get(path).int_at("dark_minutes") == visit * 25 / 60 * 120
+      expect order(dispatcher, path, "Red", "patrol", "Mill").status() == 201
+    }
+  })
+}
+
+test "a job that has ended since the last save can't be canceled" with scenarios {
+  with_server(() => {
+    Team { path, trainer, dispatcher, .. } = new_team()
+    expect trainer.put("{path}/clock", `{"seconds_per_minute":60}`).status() == 204
+    job = order(dispatcher, path, "Red", "patrol", "Farm").int_at("id")
+    wait(20m)
+    expect dispatcher.delete("{path}/jobs/{job}").status() == 404
+    expect dispatcher.get(path).text_at("reports.0.outcome") == "found_break"
+  })
+}
+
 // The next three tests find each route by themselves, starting from the requests that this sends.
 fn set_up_customer(name: Str) -> Customer {
   Team { path, trainer, dispatcher, leader } = new_team(name)
