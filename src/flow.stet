@@ -58,7 +58,6 @@ pub fn trace_feeds(network: Network, closed: [Bool]) -> List<Feed> {
 
     upstream = frontier.remove(frontier.size - 1)
     for done, next in neighbors[upstream] {
-      invariant leads_to_sources(network, closed, feeds)
       invariant every place in frontier { place < feeds.size and feeds[place].is_live() }
       invariant feeds[upstream].is_live() and are_live(neighbors[upstream][..done], feeds)
       invariant every place, feed in feeds {

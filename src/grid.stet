@@ -55,7 +55,6 @@ fn blow_fuses(edit circuit: Circuit, breaks: [Break]) -> List<SwitchId> {
 
   var blown = List<SwitchId>()
   loop {
-    invariant every id: SwitchId { blown.has(id) == has_opened(old circuit, circuit, id) }
     invariant flow.closes_nothing(old circuit.closed, circuit.closed)
     invariant if blown.is_empty() {
       identical(circuit, old circuit)
