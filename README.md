@@ -88,22 +88,48 @@ An error has a code in `error`, a `message`, and often the `field` at fault. A w
 
 ## What's proved, and what's only tested
 
-Proved, for every town and every order of events:
-- A section that a crew holds has no path of closed switches to any source, from the start of the
-  repair to its end.
-- No line or source ever carries more than its capacity, counting everyone that it feeds.
-- Each stretch of time that's played adds exactly its minutes times the dark customers to the total,
-  and no order or crew's action adds or removes any. Splitting time into the right stretches, and
-  turning the real clock into minutes, are only tested.
-- A section's finding is "unknown" until it's been patrolled. That the rest of the board gives no
-  break away is only tested.
-- Permission to run a drill is given only to its trainer, and permission to order a crew's switching
-  and repairs only to its leaders and the trainer. That each route asks for the right permission is
-  only tested.
+The proofs hold for every town and every order of events. They're about calls that don't panic, and
+they take the library's sign-in and store on trust. "The model" is a plain version of the game that
+goes a minute at a time, and is played beside the real one on random towns.
 
-Checked at every save: only a drill's own people change it, only its trainer chooses the players,
-and its minute and total never go down.
+**Repairs.** Proved: a section that a crew holds has no path of closed switches to any source, from
+the start of the repair to its end. The check on site allows a repair just when the section is
+isolated, nobody holds it and a patrol has found its break. That the crew then does the work is only
+tested, against the model.
 
-Only tested: that safe jobs aren't refused, which fuse blows, and travel and work times, all against
-a minute-by-minute model on random towns; customers' calls; the checks on a trainer's town; and
-surviving a crash.
+**Switching.** Proved: no line or source ever carries more than its capacity, counting everyone that
+it feeds, and the grid never refuses a safe close. The switches that the storm or a close opens are
+marked blown, and one that a crew opens is not. Which fuse blows, and which reason a refused close
+gives, are only tested, against the model.
+
+**The total.** Proved: however far a drill is advanced, each minute adds exactly the customers who
+are dark in it, and no order or cancellation adds or removes any. Catching up brings a running drill
+to the minute that its clock shows, unless it has ended or is already further on, and leaves a paused
+one alone. Only tested: that the routes catch up to the right time, that a skip moves a running
+clock too, and that two short advances end just as one long one does.
+
+**Hidden breaks.** Proved: a section's finding is "unknown" until it's been patrolled. Take two
+drills that differ only in breaks on unpatrolled sections, both when they were last saved and now,
+and that both still have a break. A visit, an order or a cancellation gets the same reply or refusal
+in both, and so does the check on site of a repair or a close. Calls and blown fuses are the game's
+clues, so the proof stops where those differ. That they tell no more than "The game" says is only
+tested, against the model. The other routes, and what an order leaves behind for later replies, are
+only tested, on two servers that differ in one break. Nothing checks how long a reply takes.
+
+**The board.** Proved: it shows the game's own minute, total and dark customers, each section's
+power and finding, each load and capacity, and each switch's position. Its calls, crews, holds and
+reports, and the JSON itself, are only tested, field by field against the model.
+
+**Roles.** Proved:
+- Each role is permitted just what the tables above say of looking, ordering jobs and running a drill.
+  The permission check answers 404 to someone who isn't in the drill, and 403 to the wrong role.
+- No route orders or cancels a job, skips, sets the pace or lists the hidden breaks until it has
+  been given that permission, for that crew and task. That it asked about the right caller and drill
+  is only tested, and so is that an outsider learns nothing of a drill.
+- No route lets anyone but the trainer change a drill's players, except by leaving.
+
+**Checked at every save,** and not proved: only a drill's own people change it, only its trainer
+runs its clock or deletes it, its minute and total never go down, and the limits on drills and people.
+
+**Also only tested:** travel and work times, against the model; the checks on a trainer's town;
+requests that arrive together; and surviving a crash.

@@ -26,6 +26,7 @@ pub spec fn Drill.looks_like(self, other: Drill) -> Bool {
   @title == title and @game.looks_like(game) and @clock == clock
 }
 
+// This is for claims, which can't call a method that edits.
 pub fn Drill.caught_up(self, now: Moment) -> Drill? {
   var drill = copy self
   drill.catch_up(now)

@@ -104,6 +104,7 @@ pub fn Game.order(edit self, crew: CrewId, task: Task) -> Size {
 // Finds a job that hasn't ended, and the crew that has it.
 pub fn Game.find_job(self, id: Int) -> (CrewId, Job)? { find_job_among(@crews, id) }
 
+// This takes only the crews, so that a proof can see that it doesn't depend on the breaks.
 fn find_job_among(crews: [Crew], id: Int) -> (CrewId, Job)? {
   for crew_id, crew in crews {
     if crew.current is some(current) and current.job.id == id { return (crew_id, current.job) }
