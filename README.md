@@ -105,8 +105,9 @@ gives, are only tested, against the model.
 **The total.** Proved: however far a drill is advanced, each minute adds exactly the customers who
 are dark in it, and no order or cancellation adds or removes any. Catching up brings a running drill
 to the minute that its clock shows, unless it has ended or is already further on, and leaves a paused
-one alone. Only tested: that the routes catch up to the right time, that a skip moves a running
-clock too, and that two short advances end just as one long one does.
+one alone. Only tested: that the routes catch up to the right time, what happens if the machine's
+clock is set back, that a skip moves a running clock too, and that two short advances end just as
+one long one does.
 
 **Hidden breaks.** Proved: a section's finding is "unknown" until it's been patrolled. Take two
 drills that differ only in breaks on unpatrolled sections, both when they were last saved and now,
