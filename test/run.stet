@@ -5,7 +5,7 @@ import json { Json }
 import settings
 import web
 import /src/network { Point }
-import /src/scenario { NewCrew, NewSection, NewSource, NewSwitch, Scenario }
+import /src/scenario { NewBreak, NewCrew, NewSection, NewSource, NewSwitch, Scenario }
 
 data Joined is Json { token: Text }
 data DrillId is Json { id: Text }
@@ -47,6 +47,30 @@ fn largest_town() -> Scenario {
   }
 }
 
+// The far half of the line is broken, behind a fuse. Six crews take turns to open and close the
+// breaker, so the near half calls about a new outage every other minute.
+fn play_a_day_of_outages(api: web.Client) {
+  var town = Scenario {
+    ..largest_town(),
+    random_breaks: 0,
+    breaks: List.filled_by(100, i => NewBreak { section: "section {100 + i}", repair_minutes: 60 }),
+  }
+
+  town.switches[100].kind = :fuse
+  id = api.post_json<DrillId>("/drills", json.encode(town)).id
+  for crew in 0..6 {
+    task = if crew % 2 == 0 { "open" } else { "close" }
+    job = NewJob { crew: "crew {crew}", task, target: "switch 0" }
+    for _ in 0..333 {
+      _ = api.post_json<JobId>("/drills/{id}/jobs", json.encode(job))
+    }
+
+    _ = api.post("/drills/{id}/skip", :json(`{"minutes":1}`))
+  }
+
+  _ = api.post("/drills/{id}/skip", :json(`{"minutes":1440}`))
+}
+
 // Starts the server, and waits until it says that it's ready.
 fn start() -> exec.Child {
   program = settings.program("PROGRAM") else panic("PROGRAM isn't set")
@@ -76,6 +100,8 @@ fn main() {
   board = api.get_json<Board>("/drills/{id}")
   if board.dark_minutes != 1440 * 2_000_000 { panic("the total is wrong") }
   if board.reports.count(report => report.outcome == "blew_fuse") != 2000 { panic("a job is lost") }
+
+  play_a_day_of_outages(api)
 
   if exec.stop(server, :term, 10s) is not :exited(0) { panic("the server didn't stop cleanly") }
 }
