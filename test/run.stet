@@ -1,4 +1,4 @@
-// Plays the largest allowed drill on the built server, with real sockets and files. It's run in an
+// Plays the largest allowed drills on the built server, with real sockets and files. It's run in an
 // empty folder, with the program's path in PROGRAM, a free port in PORT, and its address in URL.
 import exec
 import json { Json }
@@ -47,22 +47,47 @@ fn largest_town() -> Scenario {
   }
 }
 
-// The far half of the line is broken, behind a fuse. Six crews take turns to open and close the
-// breaker, so the near half calls about a new outage every other minute.
-fn play_a_day_of_outages(api: web.Client) {
-  var town = Scenario {
-    ..largest_town(),
-    random_breaks: 0,
-    breaks: List.filled_by(100, i => NewBreak { section: "section {100 + i}", repair_minutes: 60 }),
+// The sections are in one long line, or all hang from the first.
+type Shape = line | star
+
+// The last `broken` sections have a break and a fuse, so the others can have power.
+fn damaged_town(shape: Shape, broken: Size) -> Scenario {
+  var town = Scenario { ..largest_town(), random_breaks: 0 }
+  if shape is :star {
+    for i in 1..200 { town.switches[i].from = "section 0" }
   }
 
-  town.switches[100].kind = :fuse
+  for i in (200 - broken)..200 {
+    town.breaks.push(NewBreak { section: "section {i}", repair_minutes: 1 })
+    town.switches[i].kind = :fuse
+  }
+
+  town
+}
+
+// With `outages`, the crews take turns at the breaker, so the lights go out every other minute.
+type Work = outages | blown_fuses | repairs
+
+fn Work.job(self, crew: Int, step: Int) -> NewJob {
+  (task, target) = match self {
+    :outages => (if crew % 2 == 0 { "open" } else { "close" }, "switch 0")
+    :blown_fuses => ("close", "switch {199 - step % 200}")
+    :repairs => (
+      if step % 2 == 0 { "patrol" } else { "repair" },
+      "section {199 - (step / 2 * 6 + crew) % 200}",
+    )
+  }
+
+  NewJob { crew: "crew {crew}", task, target }
+}
+
+// Six crews start a minute apart on all the jobs that a drill can take. However that keeps them
+// busy, the trainer can play a whole day of it in one request.
+fn play_a_busy_day(api: web.Client, town: Scenario, work: Work) {
   id = api.post_json<DrillId>("/drills", json.encode(town)).id
   for crew in 0..6 {
-    task = if crew % 2 == 0 { "open" } else { "close" }
-    job = NewJob { crew: "crew {crew}", task, target: "switch 0" }
-    for _ in 0..333 {
-      _ = api.post_json<JobId>("/drills/{id}/jobs", json.encode(job))
+    for step in 0..333 {
+      _ = api.post_json<JobId>("/drills/{id}/jobs", json.encode(work.job(crew, step)))
     }
 
     _ = api.post("/drills/{id}/skip", :json(`{"minutes":1}`))
@@ -101,7 +126,14 @@ fn main() {
   if board.dark_minutes != 1440 * 2_000_000 { panic("the total is wrong") }
   if board.reports.count(report => report.outcome == "blew_fuse") != 2000 { panic("a job is lost") }
 
-  play_a_day_of_outages(api)
+  for shape in Shape.all {
+    for broken in [100, 199] {
+      for work in Work.all {
+        Log.line("a {shape} with {broken} breaks, and a day of {work}")
+        play_a_busy_day(api, damaged_town(shape, broken), work)
+      }
+    }
+  }
 
   if exec.stop(server, :term, 10s) is not :exited(0) { panic("the server didn't stop cleanly") }
 }
