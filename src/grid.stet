@@ -177,12 +177,16 @@ pub fn Grid.is_restored(self) -> Bool {
   @breaks.is_empty() and @circuit.dark_customers() == 0
 }
 
-// Counts the breaks on this section, and on those that share a switch with it.
-pub fn Grid.count_breaks_near(self, section: PlaceId) -> Size {
-  @breaks.count(broken => {
-    broken.section == section
-      or @circuit.network.switches.any(switch => switch.joins(section, broken.section))
-  })
+// For each place, counts the breaks on it and on the sections that share a switch with it.
+pub fn Grid.count_nearby_breaks(self) -> List<Size> {
+  neighbors = @circuit.network.neighbors()
+  var counts = List<Size>.filled(neighbors.size, 0)
+  for broken in @breaks {
+    counts[broken.section] += 1
+    for place in neighbors[broken.section] { counts[place] += 1 }
+  }
+
+  counts
 }
 
 pub fn Grid.unrepaired_breaks(self) -> [Break] { @breaks }

@@ -60,6 +60,6 @@ test "the town isn't restored until the last repair is switched on" {
 
 test "a break can be seen from the sections next to it, even across an open switch" {
   grid = after_storm([farm, orchard])
-  expect [mill, church, farm, orchard, dock].map(section => grid.count_breaks_near(section))
+  expect [mill, church, farm, orchard, dock].map(section => grid.count_nearby_breaks()[section])
     == [0, 2, 1, 1, 1]
 }

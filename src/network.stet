@@ -51,6 +51,17 @@ pub fn Network.sections(self) -> List<PlaceId> {
 
 fn Network.place_ids(self) -> List<PlaceId> { List<PlaceId>.filled_by(@places.size, id => id) }
 
+// For each place, lists those that share a switch with it. Two switches may join the same pair.
+pub fn Network.neighbors(self) -> List<List<PlaceId>> {
+  var neighbors = List.filled(@places.size, List<PlaceId>())
+  for switch in @switches {
+    neighbors[switch.from].push_unique(switch.to)
+    neighbors[switch.to].push_unique(switch.from)
+  }
+
+  neighbors
+}
+
 pub fn Network.find_section(self, name: Str) -> PlaceId? {
   @places.find_where(place => not place.is_source and place.name == name)
 }

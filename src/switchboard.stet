@@ -25,6 +25,7 @@ fn minutes_until_call(customers: Customers) -> Int {
 
 // Takes the calls that come after minute `from` and up to `to`, while the grid stays as it is.
 pub fn Switchboard.take_calls(edit self, grid: Grid, from: Size, to: Size) {
+  var callers = List<(PlaceId, Size)>()
   for section, place in grid.circuit.network.places {
     if place.customers == 0 or not grid.circuit.is_isolated(section) {
       _ = @dark_since.swap_remove(section)
@@ -32,8 +33,14 @@ pub fn Switchboard.take_calls(edit self, grid: Grid, from: Size, to: Size) {
     }
 
     minute = @dark_since.get_or_insert(section, from) + minutes_until_call(place.customers)
-    if from < minute <= to {
-      @latest[section] = Call { minute, wires_down: grid.count_breaks_near(section) }
-    }
+    if from < minute <= to { callers.push((section, minute)) }
+  }
+
+  if callers.is_empty() { return }
+
+  // Counting goes through the whole network, so it's done once for all of the callers.
+  wires_down = grid.count_nearby_breaks()
+  for (section, minute) in callers {
+    @latest[section] = Call { minute, wires_down: wires_down[section] }
   }
 }
