@@ -3,7 +3,9 @@ import json
 import tasks
 import server/access_test { Customer }
 import server/request_search
-import server/scenarios { Reply, TestClient, anonymous, as_user, day, kill, start, wait }
+import server/scenarios {
+  Reply, TestClient, anonymous, as_user, day, kill, set_disk_fault, start, wait,
+}
 import server/two_worlds
 import ./network { Point }
 import ./scenario { NewBreak, NewCrew, NewSection, NewSource, NewSwitch, Scenario }
@@ -274,6 +276,25 @@ test "a job that has ended since the last save can't be canceled" with scenarios
     wait(20m)
     expect dispatcher.delete("{path}/jobs/{job}").status() == 404
     expect dispatcher.get(path).text_at("reports.0.outcome") == "found_break"
+  })
+}
+
+test "a visit during a pause doesn't show a minute that the pause then takes back" with scenarios {
+  with_server(() => {
+    Team { path, trainer, dispatcher, .. } = new_team()
+    expect trainer.put("{path}/clock", `{"seconds_per_minute":1}`).status() == 204
+    wait(9800ms)
+    set_disk_fault(:slow(500ms))
+    (paused, visit) = tasks.all(
+      () => trainer.delete("{path}/clock"),
+      () => {
+        _ = tasks.sleep(300ms)
+        dispatcher.get(path)
+      },
+    )
+
+    expect paused.status() == 204
+    expect visit.int_at("dark_minutes") == dispatcher.get(path).int_at("dark_minutes")
   })
 }
 
