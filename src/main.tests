@@ -298,6 +298,54 @@ test "a visit during a pause doesn't show a minute that the pause then takes bac
   })
 }
 
+fn expect_board_goes_on(earlier: Reply, later: Reply) {
+  expect later.int_at("minute") >= earlier.int_at("minute")
+  expect later.int_at("dark_minutes") >= earlier.int_at("dark_minutes")
+  expect later.json_at("reports").starts_with(earlier.json_at("reports").trim_suffix("]"))
+}
+
+// Each write begins just before minute 76, in which a repair ends, and is saved just after it.
+test "no write takes back what a visit has shown" with scenarios {
+  (method, route, body) = each(
+    ("DELETE", "/clock", ""),
+    ("PUT", "/clock", `{"seconds_per_minute":60}`),
+    ("POST", "/skip", `{"minutes":1}`),
+    ("POST", "/jobs", `{"crew":"Blue","task":"open","target":"B"}`),
+    ("DELETE", "/jobs/2", ""),
+  )
+
+  watched = each("", "/breaks")
+  with_server(() => {
+    Team { path, trainer, .. } = new_team()
+    for task in ["patrol", "repair"] {
+      expect order(trainer, path, "Red", task, "Farm").status() == 201
+    }
+
+    expect trainer.post("{path}/skip", `{"minutes":75}`).status() == 204
+    expect trainer.put("{path}/clock", `{"seconds_per_minute":1}`).status() == 204
+    wait(700ms)
+    set_disk_fault(:slow(600ms))
+    (written, visits) = tasks.all(
+      () => trainer.call(method, path + route, body),
+      () => {
+        List.filled_by(10, _ => {
+          _ = tasks.sleep(100ms)
+          trainer.get(path + watched)
+        })
+      },
+    )
+
+    expect written.status() is 201 | 204
+    for i in 1..visits.size {
+      if watched == "/breaks" {
+        expect visits[i].int_at("breaks.size") <= visits[i - 1].int_at("breaks.size")
+      } else {
+        expect_board_goes_on(visits[i - 1], visits[i])
+      }
+    }
+  })
+}
+
 // The next three tests find each route by themselves, starting from the requests that this sends.
 fn set_up_customer(name: Str) -> Customer {
   Team { path, trainer, dispatcher, leader } = new_team(name)
