@@ -34,6 +34,8 @@
 - The board keeps only each section's latest call, which says what was true at that minute.
 - A running drill goes on while the server is down. Pausing it or changing its pace starts the
   current minute again.
+- A visit waits for a change to its drill that's being saved, so that it shows nothing that the change
+  would take back. A request that has waited 10 seconds for its turn gets 503 `busy`.
 - If the machine's clock is set back, the board can go back with it, but never past the last change.
 - Someone who isn't in a drill gets 404 for it. A trainer can't leave or hand over their drill.
 - A town has at most 20 sources, 200 sections, 400 switches and 20 crews, on a map from 0 to 100 each

@@ -6,6 +6,7 @@ import ./board { Board }
 import ./drill { Drill }
 import ./scenario { Scenario }
 import ./state { database, State }
+import ./turns
 
 pub fn add_routes(edit router: http.Router<Text>) {
   router.with(http.Options { max_body: 1 << 20 }, group => group.write("POST /drills", create))
@@ -36,7 +37,7 @@ fn list(caller: SignedIn<Text>, request: Request, cursor: Cursor) -> Listing {
 
 // secrecy.stet's proof covers `board_in`, so keep all of this handler's logic there.
 fn show(caller: SignedIn<Text>, request: Request, id: Str) -> Board {
-  now = Clock.now()
+  now = turns.time_of_visit(id)
   database.read(request, state => board_in(state, now, caller, id))
 }
 

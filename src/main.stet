@@ -9,6 +9,7 @@ import server/config
 import server/http
 import server/members
 import server/saved_state
+import server/slots
 import ./accounts
 import ./drill { Drill }
 import ./drills
@@ -63,7 +64,7 @@ fn main() {
 
   // Check the settings first, since opening the data may upgrade it, and that can't be undone.
   http_config.validate(host)
-  with saved_state.Store = database.open() {
+  with saved_state.Store = database.open(), slots.Slots = slots.SlotTable.new() {
     // Up to four cores serve requests.
     cores.each(config.core_count(port), _ => {
       http.serve(

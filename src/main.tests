@@ -346,6 +346,24 @@ test "no write takes back what a visit has shown" with scenarios {
   })
 }
 
+test "a save that's stuck holds up visits to its own drill, and no other" with scenarios {
+  with_server(() => {
+    Team { path, trainer, dispatcher, .. } = new_team()
+    other = trainer.post("/drills", hamlet()).text_at("id")
+    set_disk_fault(:slow(15s))
+    (skipped, visits) = tasks.all(
+      () => trainer.post("{path}/skip", `{"minutes":1}`),
+      () => {
+        _ = tasks.sleep(100ms)
+        [trainer.get("/drills/{other}").status(), dispatcher.get(path).status()]
+      },
+    )
+
+    expect skipped.status() == 204 and visits == [200, 503]
+    expect dispatcher.get(path).int_at("minute") == 1
+  })
+}
+
 // The next three tests find each route by themselves, starting from the requests that this sends.
 fn set_up_customer(name: Str) -> Customer {
   Team { path, trainer, dispatcher, leader } = new_team(name)

@@ -8,7 +8,8 @@ import ./board { TaskKind }
 import ./crew { Task }
 import ./game { OrderError }
 import ./network { Name, Network }
-import ./state { database, State }
+import ./state { State }
+import ./turns
 
 pub fn add_routes(edit router: http.Router<Text>) {
   router.write("POST /drills/:id/jobs", order)
@@ -29,13 +30,13 @@ fn NewJob.task_in(self, network: Network) -> Task? {
 
 // secrecy.stet's proofs cover `order_in` and `cancel_in`, so keep all of the handlers' logic there.
 fn order(caller: SignedIn<Text>, request: Request, id: Str, new: NewJob) -> Response {
-  database.write(request, caller, (state, tx) => {
+  turns.write(request, caller, id, (state, tx) => {
     Created(JobId { id: order_in(edit state, tx, caller, id, new) }).respond()
   })
 }
 
 fn cancel(caller: SignedIn<Text>, request: Request, id: Str, job: Int) -> Response {
-  database.write(request, caller, (state, tx) => {
+  turns.write(request, caller, id, (state, tx) => {
     cancel_in(edit state, tx, caller, id, job)
     http.empty(204)
   })

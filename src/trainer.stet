@@ -5,6 +5,7 @@ import server/verbs { Verbs }
 import ./drill { SecondsPerMinute }
 import ./scenario { NewBreak }
 import ./state { database }
+import ./turns
 
 pub fn add_routes(edit router: http.Router<Text>) {
   router.write("PUT /drills/:id/clock", run_clock)
@@ -16,14 +17,14 @@ pub fn add_routes(edit router: http.Router<Text>) {
 data Pace is Json { seconds_per_minute: SecondsPerMinute }
 
 fn run_clock(caller: SignedIn<Text>, request: Request, id: Str, pace: Pace) -> Response {
-  database.write(request, caller, (state, tx) => {
+  turns.write(request, caller, id, (state, tx) => {
     state.change_drill(tx, id, :supervise, drill => drill.set_pace(pace.seconds_per_minute, tx.now))
     http.empty(204)
   })
 }
 
 fn pause(caller: SignedIn<Text>, request: Request, id: Str) -> Response {
-  database.write(request, caller, (state, tx) => {
+  turns.write(request, caller, id, (state, tx) => {
     state.change_drill(tx, id, :supervise, drill => drill.set_pace(none, tx.now))
     http.empty(204)
   })
@@ -33,7 +34,7 @@ type SkipMinutes = Int where 1 <= it <= 1440
 data Skip is Json { minutes: SkipMinutes }
 
 fn skip(caller: SignedIn<Text>, request: Request, id: Str, ahead: Skip) -> Response {
-  database.write(request, caller, (state, tx) => {
+  turns.write(request, caller, id, (state, tx) => {
     state.change_drill(tx, id, :supervise, drill => drill.skip(ahead.minutes))
     http.empty(204)
   })
@@ -43,7 +44,7 @@ data Breaks is Json { breaks: List<NewBreak> }
 
 // These aren't on the board, so a trainer who doesn't ask can play too.
 fn show_breaks(caller: SignedIn<Text>, request: Request, id: Str) -> Breaks {
-  now = Clock.now()
+  now = turns.time_of_visit(id)
   database.read(request, state => {
     grid = state.drill_at(now, caller, id, :supervise).game.grid
     places = grid.circuit.network.places
