@@ -94,8 +94,9 @@ goes a minute at a time, and is played beside the real one on random towns.
 
 **Repairs.** Proved: a section that a crew holds has no path of closed switches to any source, from
 the start of the repair to its end. The check on site allows a repair just when the section is
-isolated, nobody holds it and a patrol has found its break. That the crew then does the work is only
-tested, against the model.
+isolated, nobody holds it and a patrol has found its break. A break goes away only when a crew that
+holds its section finishes the repair. That a crew gets on with its work is only tested, against the
+model.
 
 **Switching.** Proved: no line or source ever carries more than its capacity, counting everyone that
 it feeds, and the grid never refuses a safe close. The switches that the storm or a close opens are
@@ -109,9 +110,11 @@ one alone. Only tested: that the routes catch up to the right time, what happens
 clock is set back, that a skip moves a running clock too, and that two short advances end just as
 one long one does.
 
-**Hidden breaks.** Proved: a section's finding is "unknown" until it's been patrolled. Take two
-drills that differ only in breaks on unpatrolled sections, both when they were last saved and now,
-and that both still have a break. A visit, an order or a cancellation gets the same reply or refusal
+**Hidden breaks.** Proved: a section's finding is "unknown" until a crew has finished a patrol of that
+very section.
+
+Take two drills that differ only in breaks on unpatrolled sections, both when they were last saved
+and now, and that both still have a break. It's proved that a visit, an order or a cancellation gets the same reply or refusal
 in both, and so does the check on site of a repair or a close. Calls and blown fuses are the game's
 clues, so the proof stops where those differ. That they tell no more than "The game" says is only
 tested, against the model. The other routes, and what an order leaves behind for later replies, are

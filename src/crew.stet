@@ -38,6 +38,14 @@ pub fn Crew.held_section(self) -> PlaceId? {
   if current.stage is :working and current.job.task is :repair(section) { section } else { none }
 }
 
+// Whether the crew is on site for that task, and its work is done by that minute.
+pub spec fn Crew.finishes(self, task: Task, minute: Int) -> Bool {
+  @current is some(current)
+    and current.stage is :working
+    and current.job.task == task
+    and current.until <= minute
+}
+
 // Leaves the current job, if there is one, and sets out for the next in the queue.
 pub fn Crew.move_on(edit self, network: Network, minute: Size) {
   claim @held_section() is none

@@ -59,6 +59,11 @@ pub type Game {
     @minute == old @minute and @dark_minutes == old @dark_minutes
   }
 
+  // Only a crew's work changes the grid.
+  claim every method except [advance_to, play_until, act_if_due, carry_out] {
+    identical(@grid, old @grid)
+  }
+
 pub Game is store.Row
 
 pub fn Game.new(take grid: Grid, crews: [(Name, Point)]) -> Game {
@@ -178,9 +183,27 @@ fn Game.play_until(edit self, minute: Size) {
   claim @dark_minutes
     == old @dark_minutes + (minute - old @minute) * (old @grid).circuit.customers_without_power()
   claim (old self).has_crew_due_by(minute) or @is_in_step_with(old self)
+  claim @follows_from_work(old self, minute)
 
   @wait_until(minute)
-  for crew in 0..@crews.size { @act_if_due(crew) }
+  for crew in 0..@crews.size {
+    invariant @follows_from_work(old self, minute) and @minute == minute
+    invariant @crews.size == old @crews.size
+      and every later in crew..@crews.size { @crews[later] == (old @crews)[later] }
+
+    @act_if_due(crew)
+  }
+}
+
+// Since `earlier`, no section has been revealed or mended unless a crew was on site for just that,
+// and had done the work by that minute.
+spec fn Game.follows_from_work(self, earlier: Game, minute: Int) -> Bool {
+  every section: PlaceId {
+    (@grid.is_patrolled(section) == earlier.grid.is_patrolled(section)
+        or any crew in earlier.crews { crew.finishes(:patrol(section), minute) })
+      and (@grid.is_broken(section) == earlier.grid.is_broken(section)
+        or any crew in earlier.crews { crew.finishes(:repair(section), minute) })
+  }
 }
 
 // Passes minutes in which the grid doesn't change.
@@ -199,6 +222,19 @@ fn Game.wait_until(edit self, minute: Size) {
 // ## Work
 
 fn Game.act_if_due(edit self, crew: CrewId) {
+  claim every section: PlaceId {
+    @grid.is_patrolled(section) == (old @grid).is_patrolled(section)
+      or (old @crews)[crew].finishes(:patrol(section), @minute)
+  }
+
+  claim every section: PlaceId {
+    @grid.is_broken(section) == (old @grid).is_broken(section)
+      or (old @crews)[crew].finishes(:repair(section), @minute)
+  }
+
+  claim @crews.size == old @crews.size
+    and every id, other in @crews { id == crew or other == (old @crews)[id] }
+
   current = @crews[crew].current else return
   if current.until > @minute { return }
 
@@ -247,6 +283,14 @@ fn Game.permit_repair(self, section: PlaceId) -> Int {
 
 // Makes the change that a task's work ends with, or fails with a Refusal.
 fn Game.carry_out(edit self, task: Task) -> Outcome {
+  claim every section: PlaceId {
+    @grid.is_patrolled(section) == (task == :patrol(section) or (old @grid).is_patrolled(section))
+  }
+
+  claim every section: PlaceId {
+    @grid.is_broken(section) == (task != :repair(section) and (old @grid).is_broken(section))
+  }
+
   match task {
     :patrol(section) => {
       @grid.patrol(section)

@@ -25,6 +25,9 @@ pub type Grid {
   // Nothing but a patrol reveals a section.
   claim every method except [patrol] { identical(@patrolled, old @patrolled) }
 
+  // Nothing but a repair changes the breaks.
+  claim every method except [repair] { identical(@breaks, old @breaks) }
+
 pub Grid is store.Row
 
 // The storm strikes.
@@ -126,9 +129,25 @@ pub fn Grid.close(edit self, switch: SwitchId, held: [PlaceId]) -> Bool {
   newly_blown.is_empty()
 }
 
-pub fn Grid.patrol(edit self, section: PlaceId) { @patrolled.add(section) }
+pub spec fn Grid.is_patrolled(self, section: PlaceId) -> Bool { @patrolled.has(section) }
+
+pub spec fn Grid.is_broken(self, section: PlaceId) -> Bool {
+  any broken in @breaks { broken.section == section }
+}
+
+pub fn Grid.patrol(edit self, section: PlaceId) {
+  claim every id: PlaceId {
+    @is_patrolled(id) == (id == section or (old self).is_patrolled(id))
+  }
+
+  @patrolled.add(section)
+}
 
 pub fn Grid.repair(edit self, section: PlaceId) {
+  claim every id: PlaceId {
+    @is_broken(id) == (id != section and (old self).is_broken(id))
+  }
+
   @breaks.retain(broken => broken.section != section)
   @repaired.add(section)
 }
