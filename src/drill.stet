@@ -26,6 +26,13 @@ pub spec fn Drill.looks_like(self, other: Drill) -> Bool {
   @title == title and @game.looks_like(game) and @clock == clock
 }
 
+// The minute that the clock shows, or the game's own if it's paused or further on.
+pub fn Drill.minute_due(self, now: Moment) -> Size {
+  clock = @clock else return @game.minute
+  if now < clock.since { return @game.minute }  // The machine's clock has been set back.
+  max(@game.minute, clock.minute + (now - clock.since).seconds() / clock.pace)
+}
+
 // This is for claims, which can't call a method that edits.
 pub fn Drill.caught_up(self, now: Moment) -> Drill? {
   var drill = copy self
@@ -47,9 +54,7 @@ pub fn Drill.catch_up(edit self, now: Moment) {
     }
   }
 
-  clock = @clock else return
-  if now < clock.since { return }  // The machine's clock has been set back.
-  @game.advance_to(clock.minute + (now - clock.since).seconds() / clock.pace)
+  if @clock is not none { @game.advance_to(@minute_due(now)) }
 }
 
 // Runs the clock at that pace from now on, or pauses it if there's none.

@@ -73,8 +73,7 @@ pub State is saved_state.Stored {
       if before.seats.get((id, tx.user_id))?.role == :trainer { return true }
       earlier = was else return true
       later = now else return false
-      later.clock == earlier.clock
-        and (earlier.clock is not none or later.game.minute == earlier.game.minute)
+      later.clock == earlier.clock and later.game.minute <= earlier.minute_due(tx.now)
     })
 
     tx.guard_rule("only the trainer runs the clock or deletes the drill", run_by_trainer)

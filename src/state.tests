@@ -62,6 +62,19 @@ test "only the trainer runs the clock or deletes the drill" {
   expect is_allowed(member, state => state.drills.remove("storm")) == may
 }
 
+test "a player can bring a running drill up to its clock, and no further" {
+  var before = with_anns_drill(), running = drill_at(5)
+  running.set_pace(60, Moment.epoch())
+  before.drills.put("storm", running)
+
+  (seconds, minute, may) = each((179, 7, true), (179, 8, false), (-600, 5, true), (-600, 6, false))
+  running.game.advance_to(minute)
+  var after = copy before, tx = saved_state.fake_tx("bo", Moment.from_seconds(seconds))
+  after.drills.put("storm", running)
+  saved_state.run_rules(before, after, edit tx)
+  expect (tx.broken_rule is none) == may
+}
+
 test "a drill's minutes are never taken back" {
   var smaller_total = Game(sample.after_storm([sample.orchard]), [])
   smaller_total.advance_to(6)
