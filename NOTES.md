@@ -11,7 +11,14 @@
 - **Should a crew wait when a job is unsafe?** Here it doesn't. It reports a refusal, and its
   leader has to queue the job again.
 - **Who may be a trainer?** Here anyone who signs up, and they can seat any member by name without
-  asking. The member can leave.
+  asking. The member can leave, but can be seated again, so a stranger can fill their list of drills.
+- **Should a board survive the machine's clock being set back?** Here it goes back with the clock,
+  though never past the last change. The total then falls, and a break that was found can be unknown
+  again. Preventing that would mean saving each running drill every minute.
+- **Should canceled jobs count toward a drill's 2,000?** Here they do, which bounds its size. So one
+  player can use them all up, and the drill can then never be won.
+- **Does a drill end in the middle of a minute?** Here it doesn't. If one crew restores the last
+  customer and another cuts one off in the same minute, the drill goes on.
 
 ## Rules that must always hold
 1. A repair begins only on a section that's cut off from every source.
@@ -36,7 +43,6 @@
   current minute again.
 - A visit waits for a change to its drill that's being saved, so that it shows nothing that the change
   would take back. A request that has waited 10 seconds for its turn gets 503 `busy`.
-- If the machine's clock is set back, the board can go back with it, but never past the last change.
 - Someone who isn't in a drill gets 404 for it. A trainer can't leave or hand over their drill.
 - A town has at most 20 sources, 200 sections, 400 switches and 20 crews, on a map from 0 to 100 each
   way. Its names are matched exactly, and have up to 40 characters. Its title has up to 100.

@@ -110,15 +110,16 @@ one alone. Only tested: that the routes catch up to the right time, what happens
 clock is set back, that a skip moves a running clock too, and that two short advances end just as
 one long one does.
 
-**Hidden breaks.** Proved: a section's finding is "unknown" until a crew has finished a patrol of that
-very section.
+**Hidden breaks.** Proved: a section's finding is "unknown" until a crew has finished a patrol of
+that very section.
 
 Take two drills that differ only in breaks on unpatrolled sections, both when they were last saved
-and now, and that both still have a break. It's proved that a visit, an order or a cancellation gets the same reply or refusal
-in both, and so does the check on site of a repair or a close. Calls and blown fuses are the game's
-clues, so the proof stops where those differ. That they tell no more than "The game" says is only
-tested, against the model. The other routes, and what an order leaves behind for later replies, are
-only tested, on two servers that differ in one break. Nothing checks how long a reply takes.
+and now, and that both still have a break. It's proved that a visit, an order or a cancellation gets
+the same reply or refusal in both, and so does the check on site of a repair or a close. Calls and
+blown fuses are the game's clues, so the proof stops where those differ. That they tell no more than
+"The game" says is only tested, against the model. The other routes, and what an order leaves behind
+for later replies, are only tested, on two servers that differ in one break. Nothing checks how long
+a reply takes.
 
 **The board.** Proved: it shows the game's own minute, total and dark customers, each section's
 power and finding, each load and capacity, and each switch's position. Its calls, crews, holds and
@@ -136,4 +137,5 @@ reports, and the JSON itself, are only tested, field by field against the model.
 runs its clock or deletes it, its minute and total never go down, and the limits on drills and people.
 
 **Also only tested:** travel and work times, against the model; the checks on a trainer's town;
-requests that arrive together; and surviving a crash.
+requests that arrive together, including that no write takes back what a visit has shown; that a
+busy day of the largest drill plays in one request; and surviving a crash.
