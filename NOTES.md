@@ -1,38 +1,35 @@
 # Notes
 
 ## Open questions
-- **How do minutes pass?** The spec doesn't say. Here the trainer decides: a drill starts paused,
-  can run against the real clock at a chosen pace, and can be skipped ahead.
-- **What does a break do to the power?** Here it blows a fuse between it and the source, so a whole
-  branch goes dark and the outage alone doesn't say where the break is.
-- **Does a blown fuse count as isolation?** Here it does, like any open switch, so a crew can repair
-  without switching first. Real practice asks for an opened and tagged switch, and a trainer may
-  want that.
-- **Should a crew wait when a job is unsafe?** Here it doesn't. It reports a refusal, and its
-  leader has to queue the job again.
-- **Who may be a trainer?** Here anyone who signs up, and they can seat any member by name without
-  asking. The member can leave, but can be seated again, so a stranger can fill their list of drills.
-- **Should a board survive the machine's clock being set back?** Here it goes back with the clock,
-  though never past the last change. The total then falls, and a break that was found can be unknown
-  again. Preventing that would mean saving each running drill every minute.
-- **Should canceled jobs count toward a drill's 2,000?** Here they do, which bounds its size. So one
-  player can use them all up, and the drill can then never be won.
-- **Does a drill end in the middle of a minute?** Here it doesn't. If one crew restores the last
-  customer and another cuts one off in the same minute, the drill goes on.
+- **Which rule covers a running drill's minutes up to the upgrade?** Nothing records how far the
+  version in which a blown switch isolated had shown such a drill. Here every minute until this
+  version first starts is played by that old rule, so that no repair or final score is taken back.
+  That includes any minutes in which the server was down for the upgrade.
 
 ## Rules that must always hold
-1. A repair begins only on a section that's cut off from every source.
-2. Nobody can switch on a section while my crew holds it.
+1. A repair begins only when an open switch stands between its section and every source, on every
+   path. A blown fuse is never enough.
+2. That stays true for as long as my crew holds the section, whatever anyone closes.
 3. A switch won't close if it would overload a line, so no line ever carries more than it can.
 4. Each dark customer adds exactly one to the total per minute, however often anyone looks.
-5. Players aren't told where a break is until a patrol has found it.
+5. Players aren't told where a break is until a patrol has found it, even by a refusal.
 6. Only the people in a drill can see it, and each can only do their own role's part.
 
 ## Other rules
+- Only the trainer makes minutes pass. A drill starts paused, and can run or be skipped ahead.
 - A job takes effect when its work ends. A close is checked then, and a repair when the crew arrives.
+- A crew doesn't wait on site for a job to become safe. It reports a refusal, and its leader has to
+  queue the job again.
+- A repair's `not_isolated` and a close's `held` come before any other reason. If a close would end
+  the isolation of several held sections, it names that of the crew that the town lists first.
 - Crews that act in the same minute do so in the order in which the town lists them.
+- A drill ends only once every crew that's due in that minute has acted. So if one restores the last
+  customer and another cuts one off, it goes on.
 - Opening an open switch, or closing a closed one, takes the usual time and does nothing.
-- A blown fuse shows as `blown` until a crew opens or closes it.
+- A break always blows a fuse, which shows as `blown` until a crew opens or closes it.
+- A drill that was saved while a blown switch counted as isolation keeps its minute and total. If a
+  repair was under way behind only a blown switch, all of that drill's blown switches become `open`,
+  and the repair goes on. Any other drill's stay `blown`.
 - An outage ends only if the power stays on for a minute, so a flicker brings no second call.
 - A close is refused for the load that it would pick up, even if a break would have blown a fuse.
 - Canceling a job loses its progress. A crew that was on the road starts again from where it last
@@ -43,9 +40,13 @@
   current minute again.
 - A visit waits for a change to its drill that's being saved, so that it shows nothing that the change
   would take back. A request that has waited 10 seconds for its turn gets 503 `busy`.
+- If the machine's clock is set back, a running drill's board goes back with it, though never past
+  the last change.
+- Any member may be a trainer, and may seat any member without asking.
 - Someone who isn't in a drill gets 404 for it. A trainer can't leave or hand over their drill.
 - A town has at most 20 sources, 200 sections, 400 switches and 20 crews, on a map from 0 to 100 each
   way. Its names are matched exactly, and have up to 40 characters. Its title has up to 100.
 - A section has at most 10,000 customers and one break, which takes up to 1,440 minutes to repair. A
   demand or a capacity is at most 10,000,000 kW. A drill needs at least one break.
-- A trainer has at most 100 drills. A drill has at most 100 people, and 2,000 jobs over its life.
+- A trainer has at most 100 drills. A drill has at most 100 people, and 2,000 jobs over its life,
+  counting those that were canceled.
