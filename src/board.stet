@@ -120,7 +120,7 @@ fn section_view(game: Game, id: PlaceId) -> SectionView {
     name: section.name,
     at: section.at,
     customers: section.customers,
-    has_power: not circuit.is_isolated(id),
+    has_power: not circuit.is_dark(id),
     demand_kw: section.demand_kw,
     load_kw: circuit.loads[id],
     capacity_kw: section.capacity_kw,

@@ -32,14 +32,14 @@ pub Circuit is StandIn {
   }
 }
 
-// Whether there's any circuit with those switches closed and those sections isolated. Every circuit
+// Whether there's any circuit with those switches closed and those sections dark. Every circuit
 // is radial and within its capacities.
 pub spec fn is_safe(network: Network, closed: [Bool], held: [PlaceId]) -> Bool {
   any circuit: Circuit { circuit.fits(network, closed, held) }
 }
 
 spec fn Circuit.fits(self, network: Network, closed: [Bool], held: [PlaceId]) -> Bool {
-  @network == network and @closed == closed and every section in held { @is_isolated(section) }
+  @network == network and @closed == closed and every section in held { @is_dark(section) }
 }
 
 // Fails with a Hazard if those switches can't be closed while crews hold the `held` sections.
@@ -51,7 +51,7 @@ pub fn Circuit.new(
   require closed.size == network.switches.size
   claim if succeeds { result.network == network and result.closed == closed }
   claim if succeeds {
-    every section in held { result.is_isolated(section) }
+    every section in held { result.is_dark(section) }
   }
 
   claim if is_safe(network, closed, held) { succeeds }
@@ -88,14 +88,14 @@ pub fn Circuit.new(
 }
 
 // Whether no path of closed switches joins this place to a source.
-pub fn Circuit.is_isolated(self, place: PlaceId) -> Bool { @feeds.get(place) is some(:dead) }
+pub fn Circuit.is_dark(self, place: PlaceId) -> Bool { @feeds.get(place) is some(:dead) }
 
 pub spec fn Circuit.is_closed(self, switch: SwitchId) -> Bool { @closed.get(switch) == true }
 
-// Whether this is the same network as `before`, and all that was isolated there still is.
+// Whether this is the same network as `before`, and all that was dark there still is.
 pub spec fn Circuit.switches_nothing_on(self, before: Circuit) -> Bool {
   @network == before.network and every place in 0..before.feeds.size {
-    if before.is_isolated(place) { @is_isolated(place) }
+    if before.is_dark(place) { @is_dark(place) }
   }
 }
 
@@ -104,7 +104,7 @@ pub fn Circuit.close(edit self, switch: SwitchId, held: [PlaceId]) {
   claim if fails { identical(self, old self) }
   claim if succeeds { @closed == (old @closed).with_item_at(switch, true) }
   claim if succeeds {
-    every section in held { @is_isolated(section) }
+    every section in held { @is_dark(section) }
   }
 
   claim if is_safe(old @network, (old @closed).with_item_at(switch, true), held) { succeeds }
@@ -138,7 +138,7 @@ pub fn Circuit.open(edit self, switch: SwitchId) {
 
 pub spec fn Circuit.customers_without_power(self) -> Int {
   range_list(0, @feeds.size)
-    .sum(place => if @is_isolated(place) { @network.places[place].customers } else { 0 })
+    .sum(place => if @is_dark(place) { @network.places[place].customers } else { 0 })
 }
 
 pub fn Circuit.dark_customers(self) -> Size {
@@ -146,7 +146,7 @@ pub fn Circuit.dark_customers(self) -> Size {
 
   var dark = 0
   for id, place in @network.places {
-    if @is_isolated(id) { dark += place.customers }
+    if @is_dark(id) { dark += place.customers }
   }
 
   dark

@@ -46,5 +46,5 @@ test "a held section can't be switched on from either side, or from afar" {
 test "a switch beside a held section may close while both sides stay dead" {
   var circuit = with_open([north_mill, mill_church])
   circuit.close(mill_church, [mill])
-  expect circuit.closed[mill_church] and circuit.is_isolated(mill)
+  expect circuit.closed[mill_church] and circuit.is_dark(mill)
 }

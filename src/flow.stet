@@ -217,7 +217,7 @@ proof fn one_load_changes(
   )
 }
 
-// A section that's dead really is isolated: no path of closed switches joins it to any source.
+// A section that's dead really is cut off: no path of closed switches joins it to any source.
 pub proof fn every_path_from_a_source_is_live(
   network: Network,
   closed: [Bool],

@@ -132,7 +132,7 @@ fn expect_same(game: Game, model: Model) {
   expect game.grid.circuit.closed == model.closed and game.grid.is_restored() == model.is_over()
   expect game.grid.blown == model.blown and game.calls.latest == model.calls
   for place, has_power in model.power() {
-    expect game.grid.circuit.is_isolated(place) != has_power
+    expect game.grid.circuit.is_dark(place) != has_power
     expect game.grid.circuit.loads[place] == model.load(place)
   }
 

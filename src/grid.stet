@@ -20,7 +20,7 @@ pub type Grid {
   repaired: Set<PlaceId> = Set(),
 }
   // A broken section never has power.
-  claim every broken in @breaks { @circuit.is_isolated(broken.section) }
+  claim every broken in @breaks { @circuit.is_dark(broken.section) }
 
   // Nothing but a patrol reveals a section.
   claim every method except [patrol] { identical(@patrolled, old @patrolled) }
@@ -49,12 +49,12 @@ spec fn has_opened(before: Circuit, after: Circuit, switch: SwitchId) -> Bool {
 // that's beyond another doesn't give itself away by blowing a fuse of its own.
 fn blow_fuses(edit circuit: Circuit, breaks: [Break]) -> List<SwitchId> {
   claim circuit.switches_nothing_on(old circuit)
-  claim every broken in breaks { circuit.is_isolated(broken.section) }
+  claim every broken in breaks { circuit.is_dark(broken.section) }
   claim every id: SwitchId { result.has(id) == has_opened(old circuit, circuit, id) }
   claim flow.closes_nothing(old circuit.closed, circuit.closed)
 
   // No fuse blows unless the power has reached a break.
-  claim result.is_empty() == every broken in breaks { (old circuit).is_isolated(broken.section) }
+  claim result.is_empty() == every broken in breaks { (old circuit).is_dark(broken.section) }
 
   var blown = List<SwitchId>()
   loop {
@@ -62,10 +62,10 @@ fn blow_fuses(edit circuit: Circuit, breaks: [Break]) -> List<SwitchId> {
     invariant if blown.is_empty() {
       identical(circuit, old circuit)
     } else {
-      any broken in breaks { not (old circuit).is_isolated(broken.section) }
+      any broken in breaks { not (old circuit).is_dark(broken.section) }
     }
 
-    live = breaks.filter(broken => not circuit.is_isolated(broken.section))
+    live = breaks.filter(broken => not circuit.is_dark(broken.section))
     fuses = live.map(broken => fuse_protecting(circuit, broken.section))
     fuse = fuses.min_by(link => link.depth) else return blown
     circuit.open(fuse.switch)
@@ -103,7 +103,7 @@ pub fn Grid.close(edit self, switch: SwitchId, held: [PlaceId]) -> Bool {
   claim @circuit.network == old @circuit.network
   claim if fails { identical(self, old self) }
   claim if succeeds {
-    every section in held { @circuit.is_isolated(section) }
+    every section in held { @circuit.is_dark(section) }
   }
 
   // A safe close is never refused.

@@ -27,7 +27,7 @@ fn minutes_until_call(customers: Customers) -> Int {
 pub fn Switchboard.take_calls(edit self, grid: Grid, from: Size, to: Size) {
   var callers = List<(PlaceId, Size)>()
   for section, place in grid.circuit.network.places {
-    if place.customers == 0 or not grid.circuit.is_isolated(section) {
+    if place.customers == 0 or not grid.circuit.is_dark(section) {
       _ = @dark_since.swap_remove(section)
       continue
     }
