@@ -47,6 +47,14 @@ one nearer the source blows, so the other break may be a surprise later.
 most 60. The call's `wires_down` counts the breaks on that section and on those that share a switch
 with it, open or closed. So a 0 clears them all, and comparing neighbors' counts narrows down the rest.
 
+**A section is isolated** only if every path from it to any source passes through a switch whose
+position is `open`. Any open switch counts, however far away it is and whoever opened it, and so does
+a spare that was never closed. A `blown` switch carries no power, but it isolates nothing until a
+crew has opened it, whether it's a fuse or the switch at a source. So a dark section may not be isolated.
+
+**The usual order of work** is patrol, open, repair, close. If a break on Frostford's School Hill has
+blown N5, patrol School Hill, open N5, repair School Hill and then close N5.
+
 **A crew does its jobs in order.** Each trip takes one minute, plus one for each step in `x` and in
 `y`. A switch stands halfway between its two ends.
 
@@ -54,11 +62,13 @@ with it, open or closed. So a 0 clears them all, and comparing neighbors' counts
 |-|-|-|-|
 | `patrol` a section | a dispatcher | 10 minutes | |
 | `open` a switch | the crew's leader | 5 minutes | |
-| `close` a switch | the crew's leader | 5 minutes | it would switch on a section that's `held`, feed one by two paths (`parallel`), or `overload` a line or a source |
+| `close` a switch | the crew's leader | 5 minutes | it would end the isolation of a section that's `held`, feed one by two paths (`parallel`), or `overload` a line or a source |
 | `repair` a section | the crew's leader | the break's own time | the section is `not_isolated`, is `held` by another crew, or has `no_break_found` by a patrol |
 
-A crew holds a section while it works on the repair. A refusal drops that crew's queued switching
-and repairs. Closing onto a break isn't refused: it blows a fuse, perhaps a neighbor's.
+A crew holds a section while it works on the repair. Meanwhile, any close that would leave it
+with no open switch on some path to a source is refused, even if it would stay dark. A blown fuse may
+be closed if an open switch stands between it and each held section beyond it. A refusal drops that
+crew's queued switching and repairs. Closing onto a break isn't refused: it blows a fuse, perhaps a neighbor's.
 
 **The drill ends** when every break is repaired and every customer has power. Its score is
 `dark_minutes`, and lower is better.

@@ -263,7 +263,7 @@ fn Game.arrive(edit self, crew: CrewId, job: Job) {
 // Returns how long a repair will take, or fails with the reason why it can't begin.
 fn Game.permit_repair(self, section: PlaceId) -> Int {
   // The answer depends only on what the board shows, and a repair that's safe always begins.
-  claim if not @grid.circuit.is_dark(section) {
+  claim if not @grid.is_isolated(section) {
     fails :not_isolated
   } else if any crew in @crews { crew.held_section() == section } {
     fails :unsafe(:held(section))
@@ -273,7 +273,7 @@ fn Game.permit_repair(self, section: PlaceId) -> Int {
     fails :no_break_found
   }
 
-  if not @grid.circuit.is_dark(section) { fail Refusal.not_isolated }
+  if not @grid.is_isolated(section) { fail Refusal.not_isolated }
   if @held_sections().has(section) { fail Refusal.unsafe(:held(section)) }
 
   // A break that no patrol has found gets the same answer as no break, or this would reveal it.

@@ -1,4 +1,5 @@
 import ./model { Model }
+import ./network { SwitchId }
 import ./random_game
 import ./sample {
   after_storm, church, church_farm, church_orchard, dock, farm, farm_dock, mill, mill_church,
@@ -9,9 +10,11 @@ const red = 0
 const blue = 1
 
 // Both crews start at the North source.
-fn game_with(broken: [PlaceId]) -> Game {
+fn game_with(broken: [PlaceId], opened: [SwitchId] = []) -> Game {
+  var grid = after_storm(broken)
+  for switch in opened { grid.open(switch) }
   depot = Point { x: 0, y: 0 }
-  Game(after_storm(broken), [("Red", depot), ("Blue", depot)])
+  Game(grid, [("Red", depot), ("Blue", depot)])
 }
 
 fn order_all(edit game: Game, crew: CrewId, tasks: [Task]) {
@@ -29,7 +32,7 @@ test "each dark customer adds one a minute, and time never runs backward" {
 }
 
 test "jobs take travel and work time, and the game ends when the town is restored" {
-  var game = game_with([farm])
+  var game = game_with([farm], opened: [north_mill])
   order_all(edit game, red, [:patrol(farm), :repair(farm), :close(north_mill)])
   game.advance_to(1000)
   expect outcomes(game, red) == [:found_break, :done, :done]
@@ -54,7 +57,7 @@ test "a repair doesn't begin on a live section" {
 }
 
 test "a section can't be switched on while a crew holds it" {
-  var game = game_with([farm])
+  var game = game_with([farm], opened: [north_mill])
   order_all(edit game, red, [:patrol(farm), :repair(farm)])
   game.advance_to(42)
   expect game.held_sections() == [farm]
@@ -68,7 +71,7 @@ test "a section can't be switched on while a crew holds it" {
 }
 
 test "only one crew holds a section" {
-  var game = game_with([farm])
+  var game = game_with([farm], opened: [north_mill])
   for crew in [blue, red] { order_all(edit game, crew, [:patrol(farm), :repair(farm)]) }
   game.advance_to(200)
   expect outcomes(game, red) == [:found_break, :done]
@@ -76,10 +79,11 @@ test "only one crew holds a section" {
 }
 
 test "ordering a repair doesn't reveal a break that no patrol has found" {
-  var game = game_with([each(farm, church)])
+  is_opened = each(true, false)
+  var game = game_with([each(farm, church)], opened: if is_opened { [north_mill] } else { [] })
   order_all(edit game, red, [:repair(farm)])
   game.advance_to(31)
-  expect outcomes(game, red) == [:refused(:no_break_found)]
+  expect outcomes(game, red) == [:refused(if is_opened { :no_break_found } else { :not_isolated })]
 }
 
 test "a refusal drops the crew's later switching and repairs, but not its patrols" {
@@ -110,7 +114,7 @@ test "a game takes at most 2,000 jobs" {
 }
 
 test "canceling a repair releases its section, which stays broken" {
-  var game = game_with([farm])
+  var game = game_with([farm], opened: [north_mill])
   order_all(edit game, red, [:patrol(farm), :repair(farm), :close(north_mill), :patrol(church)])
   game.advance_to(101)
   game.cancel(3)
@@ -133,6 +137,7 @@ fn expect_same(game: Game, model: Model) {
   expect game.grid.blown == model.blown and game.calls.latest == model.calls
   for place, has_power in model.power() {
     expect game.grid.circuit.is_dark(place) != has_power
+    expect game.grid.is_isolated(place) == model.is_isolated(place)
     expect game.grid.circuit.loads[place] == model.load(place)
   }
 

@@ -1,6 +1,6 @@
 // A circuit after the storm: where it's broken, and how much of that the patrols have found.
 import server/store
-import ./circuit { Circuit }
+import ./circuit { Circuit, Hazard }
 import ./flow
 import ./network { PlaceId, SwitchId }
 
@@ -87,6 +87,27 @@ fn fuse_protecting(circuit: Circuit, section: PlaceId) -> flow.Link {
   }
 }
 
+// Says of each switch whether it's closed or blown. A blown switch carries no power, but it
+// isolates nothing until a crew has opened it.
+fn Grid.not_open(self) -> List<Bool> {
+  List.filled_by(@circuit.closed.size, id => @circuit.closed[id] or @blown.has(id))
+}
+
+// Whether every path from this section to a source passes through an open switch.
+pub fn Grid.is_isolated(self, section: PlaceId) -> Bool {
+  flow.trace_feeds(@circuit.network, @not_open()).get(section) is some(:dead)
+}
+
+// The first of the held sections that wouldn't be isolated if this switch were closed.
+fn Grid.first_exposed_by(self, switch: SwitchId, held: [PlaceId]) -> PlaceId? {
+  if held.is_empty() { return none }
+
+  var not_open = @not_open()
+  not_open[switch] = true
+  reach = flow.trace_feeds(@circuit.network, not_open)
+  held.first_where(section => reach[section].is_live())
+}
+
 pub fn Grid.open(edit self, switch: SwitchId) {
   claim @circuit.switches_nothing_on(old @circuit)
   claim @circuit.closed == (old @circuit.closed).with_item_at(switch, false)
@@ -107,11 +128,12 @@ pub fn Grid.close(edit self, switch: SwitchId, held: [PlaceId]) -> Bool {
   }
 
   // A safe close is never refused.
-  claim if circuit.is_safe(
-    old @circuit.network,
-    (old @circuit.closed).with_item_at(switch, true),
-    held,
-  ) {
+  claim if (old self).first_exposed_by(switch, held) is none
+      and circuit.is_safe(
+        old @circuit.network,
+        (old @circuit.closed).with_item_at(switch, true),
+        held,
+      ) {
     succeeds
   }
 
@@ -121,6 +143,9 @@ pub fn Grid.close(edit self, switch: SwitchId, held: [PlaceId]) -> Bool {
     id == switch
       or @blown.has(id) == ((old @blown).has(id) or has_opened(old @circuit, @circuit, id))
   }
+
+  // The circuit knows nothing of blown switches, so it only sees that a held section stays dark.
+  if @first_exposed_by(switch, held) is some(section) { fail Hazard.held(section) }
 
   @circuit.close(switch, held)
   newly_blown = blow_fuses(edit @circuit, @breaks)

@@ -39,6 +39,30 @@ test "feeding a break through a spare connection blacks out the neighbors" {
   expect grid.blown.has(south_dock) and grid.circuit.dark_customers() == 625
 }
 
+test "a blown switch isolates nothing until a crew opens it" {
+  (section, switch) = each((orchard, church_orchard), (farm, north_mill))
+  var grid = after_storm([section])
+  expect grid.circuit.is_dark(section) and not grid.is_isolated(section)
+
+  grid.open(switch)
+  expect grid.is_isolated(section)
+}
+
+test "a close that would leave only a blown switch names the first held section that it exposes" {
+  var grid = after_storm([church, farm, orchard])
+  for switch in [mill_church, church_orchard] { grid.open(switch) }
+  (one, other) = each((church, farm), (farm, church))
+  expect grid.close(mill_church, [orchard, one, other]) fails Hazard.held(one)
+  expect grid.blown.keys() == [north_mill] and not grid.circuit.closed[mill_church]
+}
+
+test "a held section comes before an overload, even if it would stay dark" {
+  var grid = after_storm([orchard])
+  grid.open(north_mill)
+  expect grid.close(farm_dock, []) fails Hazard.overload(dock)
+  expect grid.close(farm_dock, [orchard]) fails Hazard.held(orchard)
+}
+
 test "a patrol finds only what's on its own section" {
   var grid = after_storm([farm, church])
   grid.patrol(farm)

@@ -321,7 +321,9 @@ test "no write takes back what a visit has shown" with scenarios {
       expect order(trainer, path, "Red", task, "Farm").status() == 201
     }
 
+    expect order(trainer, path, "Blue", "open", "A").status() == 201
     expect trainer.post("{path}/skip", `{"minutes":75}`).status() == 204
+    expect trainer.get(path).int_at("crews.0.current.until") == 76
     expect trainer.put("{path}/clock", `{"seconds_per_minute":1}`).status() == 204
     wait(700ms)
     set_disk_fault(:slow(600ms))
@@ -452,11 +454,15 @@ test "no reply tells a player where a break is before a patrol does" with scenar
     order_and_cancel_every_job(Team { path, trainer, dispatcher, leader })
 
     // These run to their end, and each is refused on site or blows the same fuse in both worlds.
-    for (task, target) in [("repair", "Farm"), ("repair", "Mill"), ("close", "C"), ("close", "A")] {
+    // The repairs are tried behind the blown switch, and again once it's open.
+    repairs: List<(Str, Str)> = [("repair", "Farm"), ("repair", "Mill")]
+    for (task, target) in repairs + [("open", "A")] + repairs + [("close", "C"), ("close", "A")] {
       expect order(leader, path, "Red", task, target).status() == 201
       expect trainer.post("{path}/skip", `{"minutes":15}`).status() == 204
       expect not leader.get(path).contains(`"current"`)
     }
+
+    expect ["not_isolated", "no_break_found"].all(reason => leader.get(path).contains(reason))
   })
 }
 

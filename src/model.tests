@@ -48,6 +48,21 @@ pub fn Model.power(self, without: Int? = none) -> List<Bool> {
   power
 }
 
+// Walks out from the section, and stops only at switches that are open.
+pub fn Model.is_isolated(self, section: PlaceId) -> Bool {
+  var reached = Set.of([section])
+  for _ in @town.places {
+    for id, switch in @town.switches {
+      is_open = not @closed[id] and not @blown.has(id)
+      if not is_open and (reached.has(switch.from) or reached.has(switch.to)) {
+        reached.extend([switch.from, switch.to])
+      }
+    }
+  }
+
+  not reached.any(place => @town.places[place].is_source)
+}
+
 // The places that would go dark if this switch were opened.
 fn Model.beyond(self, switch: Int) -> List<Int> {
   (power, cut) = (@power(), @power(switch))
@@ -105,11 +120,11 @@ fn Model.held(self) -> List<Size> {
 fn Model.close(edit self, switch: Int) -> Outcome {
   var trial = copy self
   trial.closed[switch] = true
-  power = trial.power()
   for section in @held() {
-    if power[section] { return :refused(:unsafe(:held(section))) }
+    if not trial.is_isolated(section) { return :refused(:unsafe(:held(section))) }
   }
 
+  power = trial.power()
   for id, other in @town.switches {
     if trial.closed[id] and power[other.from] and trial.beyond(id).is_empty() {
       return :refused(:unsafe(:parallel))
@@ -197,7 +212,7 @@ fn Model.drive(edit self, crew: Int, task: Task) {
 
   @crews[crew].at = site
   if task is :repair(section) {
-    if @power()[section] { return @end_task(crew, :refused(:not_isolated)) }
+    if not @is_isolated(section) { return @end_task(crew, :refused(:not_isolated)) }
     if @held().has(section) { return @end_task(crew, :refused(:unsafe(:held(section)))) }
     if not @patrolled.has(section) or @repair_minutes(section) is none {
       return @end_task(crew, :refused(:no_break_found))

@@ -5,7 +5,7 @@ import ./crew { Task }
 import ./game { Game }
 import ./grid { Break, Grid }
 import ./model { Model }
-import ./network { Name, Network, Place, Point, Switch }
+import ./network { Name, Network, Place, Point, Switch, SwitchId }
 
 fn random_point(edit rng: random.Rng) -> Point { Point { x: rng.below(4), y: rng.below(4) } }
 
@@ -46,15 +46,16 @@ fn random_town(edit rng: random.Rng) -> Network {
   Network { places, switches }
 }
 
-// Orders that are mostly at random, but often enough go to a break.
-fn random_tasks(edit rng: random.Rng, breaks: [Break]) -> List<Task> {
+// Orders that are mostly at random, but often enough go to a break, and may isolate it first.
+fn random_tasks(edit rng: random.Rng, breaks: [Break], blown: [SwitchId]) -> List<Task> {
   (section, switch, broken) =
     (2 + rng.below(6), rng.below(9), breaks[rng.below(breaks.size)].section)
-  match rng.below(8) {
+  match rng.below(10) {
     0 => [:patrol(section)]
     1 => [:repair(section)]
     2 | 3 => [:patrol(broken), :repair(broken)]
     4 => [:open(switch)]
+    5 | 6 => blown.map(id => Task.open(id)) + [:patrol(broken), :repair(broken)]
     else => [:close(switch)]
   }
 }
@@ -83,7 +84,7 @@ pub fn play(seed: u64, check: fn(Game, Model)) -> Game {
       model.cancel(crew, position)
     }
 
-    for task in random_tasks(edit rng, breaks) {
+    for task in random_tasks(edit rng, breaks, model.blown.keys()) {
       expect game.order(crew, task) == model.order(crew, task)
     }
 

@@ -12,7 +12,8 @@ data DrillId is Json { id: Text }
 data NewJob is Json { crew: Text, task: Text, target: Text }
 data JobId is Json { id: Int }
 data Report { outcome: Text }
-data Board is Json { dark_minutes: Int, reports: List<Report> }
+data Section { finding: Text, held_by: Text? }
+data Board is Json { dark_minutes: Int, sections: List<Section>, reports: List<Report> }
 
 // One long line with every section broken, which makes closing its breaker as costly as can be.
 fn largest_town() -> Scenario {
@@ -66,24 +67,33 @@ fn damaged_town(shape: Shape, broken: Size) -> Scenario {
 }
 
 // With `outages`, the crews take turns at the breaker, so the lights go out every other minute.
-type Work = outages | blown_fuses | repairs
+type Work = outages | blown_fuses | repairs | closes_during_a_repair
 
 fn Work.job(self, crew: Int, step: Int) -> NewJob {
   (task, target) = match self {
     :outages => (if crew % 2 == 0 { "open" } else { "close" }, "switch 0")
     :blown_fuses => ("close", "switch {199 - step % 200}")
-    :repairs => (
-      if step % 2 == 0 { "patrol" } else { "repair" },
-      "section {199 - (step / 2 * 6 + crew) % 200}",
-    )
+    :repairs => repair_step(199 - (step / 3 * 6 + crew) % 200, step % 3)
+    :closes_during_a_repair if crew == 0 and step < 3 => repair_step(199, step)
+    :closes_during_a_repair => ("close", "switch {198 - step % 199}")
   }
 
   NewJob { crew: "crew {crew}", task, target }
 }
 
+fn repair_step(section: Int, step: Int) -> (Str, Text) {
+  match step {
+    0 => ("patrol", "section {section}")
+    1 => ("open", "switch {section}")
+    else => ("repair", "section {section}")
+  }
+}
+
 // Six crews start a minute apart on all the jobs that a drill can take. However that keeps them
 // busy, the trainer can play a whole day of it in one request.
-fn play_a_busy_day(api: web.Client, town: Scenario, work: Work) {
+fn play_a_busy_day(api: web.Client, take town: Scenario, work: Work) {
+  if work is :closes_during_a_repair { town.breaks[town.breaks.size - 1].repair_minutes = 1440 }
+
   id = api.post_json<DrillId>("/drills", json.encode(town)).id
   for crew in 0..6 {
     for step in 0..333 {
@@ -94,6 +104,9 @@ fn play_a_busy_day(api: web.Client, town: Scenario, work: Work) {
   }
 
   _ = api.post("/drills/{id}/skip", :json(`{"minutes":1440}`))
+  sections = api.get_json<Board>("/drills/{id}").sections
+  if work is :repairs and sections[199].finding != "repaired" { panic("nothing was repaired") }
+  if work is :closes_during_a_repair and sections[199].held_by is none { panic("nothing is held") }
 }
 
 // Starts the server, and waits until it says that it's ready.
@@ -128,12 +141,16 @@ fn main() {
 
   for shape in Shape.all {
     for broken in [100, 199] {
-      for work in Work.all {
+      for work in [Work.outages, Work.blown_fuses, Work.repairs] {
         Log.line("a {shape} with {broken} breaks, and a day of {work}")
         play_a_busy_day(api, damaged_town(shape, broken), work)
       }
     }
   }
+
+  // Checking a hold costs the same in a town of any shape.
+  Log.line("a day of closes during a repair")
+  play_a_busy_day(api, damaged_town(:line, 100), :closes_during_a_repair)
 
   if exec.stop(server, :term, 10s) is not :exited(0) { panic("the server didn't stop cleanly") }
 }
