@@ -474,3 +474,154 @@ test "an old session needs the password to delete the account" with scenarios {
     expect ann.call("DELETE", "/me", `{"password":"ann password"}`).status() == 204
   })
 }
+
+// ## A blown fuse is not isolation
+
+const frostford_json: [u8] = embed "../towns/frostford.json"
+
+// A paused drill on Frostford, which Ann plays by herself.
+data Frostford { ann: TestClient, path: Text }
+
+fn Frostford.new(breaks: [(Str, Int)]) -> Frostford {
+  var town = json.decode<Scenario>(frostford_json) catch e { panic("{e}") }
+  town.random_breaks = 0
+  town.breaks = breaks.map(((section, repair_minutes)) => NewBreak { section, repair_minutes })
+  ann = sign_up("ann")
+  Frostford { ann, path: "/drills/{ann.post("/drills", json.encode(town)).text_at("id")}" }
+}
+
+// Each job is a task and its target, as in "open N5".
+fn Frostford.order(self, crew: Str, jobs: [Str]) {
+  for job in jobs {
+    (task, target) = job.cut(' ')
+    expect order(@ann, @path, crew, task, target else "").status() == 201
+  }
+}
+
+// Skips to that minute, and returns the board.
+fn Frostford.skip_to(self, minute: Int) -> Reply {
+  minutes = minute - @ann.get(@path).int_at("minute")
+  expect @ann.post("{@path}/skip", json.object().put("minutes", minutes).finish()).status() == 204
+  @ann.get(@path)
+}
+
+// Each of that crew's reports, as in "65 close N4: held Hospital".
+fn reports_of(board: Reply, crew: Str) -> List<Text> {
+  reports = List.filled_by(board.int_at("reports.size"), i => "reports.{i}")
+  reports.filter(report => board.text_at("{report}.crew") == crew).map(report => {
+    field = ["minute", "job.task", "job.target"].map(name => board.json_at("{report}.{name}"))
+    "{field.join(" ").replace(`"`, "")}: {ending_of(board, report)}"
+  })
+}
+
+fn ending_of(board: Reply, report: Str) -> Text {
+  outcome = board.text_at("{report}.outcome")
+  if outcome != "refused" { return outcome }
+  reason = board.text_at("{report}.refusal.reason")
+  if reason == "held" { "held {board.text_at("{report}.refusal.place")}" } else { reason }
+}
+
+fn position_of(board: Reply, switch: Str) -> Text {
+  switches = List.filled_by(board.int_at("switches.size"), i => "switches.{i}")
+  found = switches.first_where(it => board.text_at("{it}.name") == switch) else panic("no switch")
+  board.text_at("{found}.position")
+}
+
+fn is_held(board: Reply) -> Bool { board.contains(`"held_by":"Red"`) }
+
+fn expect_restored(board: Reply, minute: Int, dark_minutes: Int) {
+  expect board.json_at("is_restored") == "true"
+  expect board.int_at("minute") == minute and board.int_at("dark_minutes") == dark_minutes
+}
+
+const repair_without_opening: [Str] = ["patrol School Hill", "repair School Hill", "close N5"]
+
+const refused_behind_n5: List<Text> = [
+  "22 patrol School Hill: found_break",
+  "23 repair School Hill: not_isolated",
+  "23 close N5: dropped",
+]
+
+const repair_hospital: [Str] = ["open N4", "patrol Hospital", "repair Hospital"]
+
+test "a repair doesn't begin behind a blown fuse" with scenarios {
+  with_server(() => {
+    drill = Frostford([("School Hill", 30)])
+    drill.order("Red", repair_without_opening)
+    board = drill.skip_to(100)
+    expect reports_of(board, "Red") == refused_behind_n5 and position_of(board, "N5") == "blown"
+  })
+}
+
+test "patrol, open, repair and close restores the town" with scenarios {
+  with_server(() => {
+    drill = Frostford([("School Hill", 30)])
+    drill.order("Red", ["patrol School Hill", "open N5", "repair School Hill", "close N5"])
+    expect [34, 35, 64, 65].map(minute => is_held(drill.skip_to(minute)))
+      == [false, true, true, false]
+    expect_restored(drill.skip_to(100), 74, 5328)
+  })
+}
+
+test "the last open switch before a held section won't close, though it's dark" with scenarios {
+  with_server(() => {
+    drill = Frostford([("Hospital", 90)])
+    drill.order("Red", repair_hospital)
+    expect [31, 32, 40].map(minute => is_held(drill.skip_to(minute))) == [false, true, true]
+
+    drill.order("Blue", ["close N4"])
+    board = drill.skip_to(121)
+    expect reports_of(board, "Blue") == ["65 close N4: held Hospital"]
+    expect position_of(board, "N4") == "open" and position_of(board, "N1") == "blown"
+    expect is_held(board) and not is_held(drill.skip_to(122))
+  })
+}
+
+test "a blown switch may close while an open one guards the held section" with scenarios {
+  with_server(() => {
+    drill = Frostford([("Hospital", 90)])
+    drill.order("Red", repair_hospital)
+    _ = drill.skip_to(40)
+    drill.order("Blue", ["close N1"])
+    board = drill.skip_to(77)
+    expect reports_of(board, "Blue") == ["77 close N1: done"]
+    expect board.int_at("dark_customers") == 40 and board.int_at("dark_minutes") == 62_139
+    expect reports_of(drill.skip_to(200), "Red").last() == "122 repair Hospital: done"
+  })
+}
+
+test "either of two open switches may close, but not both" with scenarios {
+  with_server(() => {
+    drill = Frostford([("Hospital", 90)])
+    drill.order("Red", ["open N3"])
+    drill.order("Red", repair_hospital)
+    expect [37, 38, 40].map(minute => is_held(drill.skip_to(minute))) == [false, true, true]
+
+    drill.order("Blue", ["close N4", "close N3"])
+    expect reports_of(drill.skip_to(100), "Blue")
+      == ["65 close N4: done", "75 close N3: held Hospital"]
+  })
+}
+
+test "a repair needs an open switch on the path to each source" with scenarios {
+  with_server(() => {
+    drill = Frostford([("Hospital", 90), ("Cannery Row", 30)])
+    drill.order("Red", repair_hospital)
+    drill.order("Blue", ["close T1"])
+    board = drill.skip_to(100)
+    expect reports_of(board, "Blue") == ["19 close T1: done"]
+    expect reports_of(board, "Red").last() == "32 repair Hospital: not_isolated"
+    expect position_of(board, "S1") == "blown"
+  })
+}
+
+test "a spare won't join a held section to another source's blown switch" with scenarios {
+  with_server(() => {
+    drill = Frostford([("Hospital", 90), ("Cannery Row", 30)])
+    drill.order("Red", repair_hospital)
+    expect [31, 32, 40].map(minute => is_held(drill.skip_to(minute))) == [false, true, true]
+
+    drill.order("Blue", ["close T1"])
+    expect reports_of(drill.skip_to(100), "Blue") == ["59 close T1: held Hospital"]
+  })
+}
