@@ -1,6 +1,7 @@
 // A game, and the clock that turns real time into its minutes. Nothing ticks in the background. The
 // game is deterministic, so each request just plays the minutes since the drill was last saved.
-import ./game { Game }
+import server/store
+import ./game { Game, GameV1 }
 import ./scenario { Title }
 
 pub type SecondsPerMinute = Int where 1 <= it <= 3600
@@ -15,6 +16,17 @@ spec fn RunningClock.shows(self, minute: Int, now: Moment) -> Bool {
 
 // `clock` is none while the drill is paused.
 pub data Drill { title: Title, game: Game, clock: RunningClock? = none }
+
+pub Drill is store.Row {
+  version = 2
+  fn upgrade(take old: DrillV1) -> Drill {
+    Drill { title: old.title, game: old.game.upgraded(), clock: old.clock }
+  }
+}
+
+// A drill as it was saved while a blown switch counted as isolation.
+data DrillV1 { title: Title, game: GameV1, clock: RunningClock? = none }
+pub DrillV1 is store.Row
 
 pub fn Drill.new(take title: Title, take game: Game) -> Drill { Drill { title, game } }
 

@@ -46,12 +46,13 @@ pub spec fn is_traced(network: Network, closed: [Bool], feeds: [Feed]) -> Bool {
 pub fn trace_feeds(network: Network, closed: [Bool]) -> List<Feed> {
   require closed.size == network.switches.size
   claim is_traced(network, closed, result)
+  claim never panics
 
   var feeds = network.places.map(place => if place.is_source { Feed.source } else { Feed.dead })
   neighbors = closed_neighbors(network, closed)
   var frontier = network.sources()
   while not frontier.is_empty() {
-    invariant leads_to_sources(network, closed, feeds)
+    invariant leads_to_sources(network, closed, feeds) and is_shallow(feeds)
     invariant every place, feed in feeds {
       feed is :dead or frontier.has(place) or are_live(neighbors[place], feeds)
     }
@@ -60,6 +61,7 @@ pub fn trace_feeds(network: Network, closed: [Bool]) -> List<Feed> {
     for done, next in neighbors[upstream] {
       invariant every place in frontier { place < feeds.size and feeds[place].is_live() }
       invariant feeds[upstream].is_live() and are_live(neighbors[upstream][..done], feeds)
+      invariant is_shallow(feeds)
       invariant every place, feed in feeds {
         feed is :dead
           or frontier.has(place)
@@ -75,6 +77,11 @@ pub fn trace_feeds(network: Network, closed: [Bool]) -> List<Feed> {
   }
 
   feeds
+}
+
+// No place is more switches from its source than there are live places, so no depth overflows.
+spec fn is_shallow(feeds: [Feed]) -> Bool {
+  every feed in feeds { feed.depth() <= feeds.count(other => other is not :dead) }
 }
 
 data Neighbor { place: PlaceId, switch: SwitchId }

@@ -1,5 +1,5 @@
 // A drill as it's played. This has no clock of its own, and is told what minute it is.
-part timeline
+part timeline, old_rule
 
 import server/store
 import ./circuit { Hazard }
@@ -43,10 +43,10 @@ pub type Game {
 }
   // A section that a crew holds is isolated from every source, from the first minute to the last.
   claim every crew in @crews {
-    if crew.held_section() is some(section) { @grid.circuit.is_dark(section) }
+    if crew.held_section() is some(section) { @grid.is_isolated(section) }
   }
 
-  // Nobody repairs a live line, whatever `held_section` and `is_dark` may say.
+  // Nobody repairs a live line, whatever `held_section` and `is_isolated` may say.
   claim every crew in @crews {
     if crew.current
         is some(Assignment { stage: :working, job: Job { task: :repair(section), .. }, .. }) {

@@ -108,6 +108,9 @@ fn Grid.first_exposed_by(self, switch: SwitchId, held: [PlaceId]) -> PlaceId? {
   held.first_where(section => reach[section].is_live())
 }
 
+// The same grid with just those switches marked as blown. It's only for upgrading an old drill.
+pub fn Grid.with_blown(take self, take blown: Set<SwitchId>) -> Grid { Grid { ..self, blown } }
+
 pub fn Grid.open(edit self, switch: SwitchId) {
   claim @circuit.switches_nothing_on(old @circuit)
   claim @circuit.closed == (old @circuit.closed).with_item_at(switch, false)

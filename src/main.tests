@@ -4,7 +4,7 @@ import tasks
 import server/access_test { Customer }
 import server/request_search
 import server/scenarios {
-  Reply, TestClient, anonymous, as_user, day, kill, set_disk_fault, start, wait,
+  Reply, TestClient, anonymous, as_user, day, kill, set_disk_fault, start, wait, write_file,
 }
 import server/two_worlds
 import ./network { Point }
@@ -623,5 +623,58 @@ test "a spare won't join a held section to another source's blown switch" with s
 
     drill.order("Blue", ["close T1"])
     expect reports_of(drill.skip_to(100), "Blue") == ["59 close T1: held Hospital"]
+  })
+}
+
+// ## Drills from before a blown fuse stopped counting as isolation
+
+// The previous version saved this folder in the first second of a scene. It has Ann's Frostford
+// drills, each with a title that says how she left it.
+const old_data = embed "../test/old_data/"
+
+// Starts this version on that data, once it's `age` old.
+fn with_old_data(age: Duration = 1s, scenario: fn()) {
+  scenarios.run(main, autostart: false, () => {
+    for (name, contents) in old_data { write_file("data/{name}", contents) }
+    wait(age)
+    start([])
+    scenario()
+  })
+}
+
+fn old_drill(title: Str) -> Frostford {
+  ann = log_in("ann")
+  list = ann.get("/drills")
+  drills = List.filled_by(list.int_at("drills.size"), i => "drills.{i}")
+  found = drills.first_where(it => list.text_at("{it}.title") == title) else panic("no such drill")
+  Frostford { ann, path: "/drills/{list.text_at("{found}.id")}" }
+}
+
+// Red had the jobs of `repair_without_opening`, and was paused at minute 25.
+test "an old repair behind a blown fuse goes on to its end, and is protected" with scenarios {
+  with_old_data(() => {
+    drill = old_drill("behind blown")
+    board = drill.ann.get(drill.path)
+    expect board.int_at("minute") == 25 and board.int_at("dark_minutes") == 1800
+    expect is_held(board) and position_of(board, "N5") == "open"
+
+    drill.order("Blue", ["close T2"])
+    kill()
+    start([])
+    end = drill.skip_to(100)
+    expect reports_of(end, "Blue") == ["44 close T2: held School Hill"]
+    expect reports_of(end, "Red")[1..] == ["53 repair School Hill: done", "62 close N5: done"]
+    expect_restored(end, 62, 4464)
+  })
+}
+
+// One had those same jobs at minute 10. In the other, Red had opened N4 and held Hospital.
+test "other old drills keep their blown switches, and follow the new rule" with scenarios {
+  with_old_data(() => {
+    board = old_drill("not begun").skip_to(100)
+    expect reports_of(board, "Red") == refused_behind_n5 and position_of(board, "N5") == "blown"
+
+    guarded = old_drill("behind open").skip_to(41)
+    expect is_held(guarded) and position_of(guarded, "N1") == "blown"
   })
 }
