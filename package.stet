@@ -12,8 +12,12 @@ limits src/main.stet
   // These two give away breaks that no patrol has found.
   only src/trainer may use src/grid.Grid.unrepaired_breaks
   only src/switchboard may use src/grid.Grid.count_nearby_breaks
-  // A route that plays a drill has to take its turn. The others add or delete a drill or a seat.
+  // A route that plays a drill has to take its turn. The others add or delete a drill or a seat, or
+  // upgrade old drills before any route is served.
   only src/turns, test/run, deps/server may use Clock.now
-  only src/turns, src/drills, src/players, deps/server may use saved_state.Database.write, saved_state.Database.change
+  only src/turns, src/drills, src/players, src/state, deps/server may use saved_state.Database.write, saved_state.Database.change
   only src/orders, src/trainer may use src/state.State.change_drill
+  only src/main may use src/state.play_old_minutes
+  only src/state may use src/drill.Drill.play_old_minutes
+  only src/drill may use src/game.Game.played_by_old_rule
   nobody may use saved_state.Tx.skip_proof

@@ -14,13 +14,20 @@ spec fn RunningClock.shows(self, minute: Int, now: Moment) -> Bool {
   (minute - @minute) * @pace <= (now - @since).seconds() < (minute + 1 - @minute) * @pace
 }
 
-// `clock` is none while the drill is paused.
-pub data Drill { title: Title, game: Game, clock: RunningClock? = none }
+// `clock` is none while the drill is paused. A drill `has_old_minutes` if it was left running under
+// the old rule of isolation, until the server has started and played them.
+pub data Drill {
+  title: Title,
+  game: Game,
+  clock: RunningClock? = none,
+  has_old_minutes: Bool = false,
+}
 
 pub Drill is store.Row {
   version = 2
   fn upgrade(take old: DrillV1) -> Drill {
-    Drill { title: old.title, game: old.game.upgraded(), clock: old.clock }
+    has_old_minutes = old.clock is not none
+    Drill { title: old.title, game: old.game.upgraded(), clock: old.clock, has_old_minutes }
   }
 }
 
@@ -34,8 +41,11 @@ pub fn Drill.pace(self) -> SecondsPerMinute? { @clock?.pace }
 
 // Whether the two drills differ only in breaks that are still hidden.
 pub spec fn Drill.looks_like(self, other: Drill) -> Bool {
-  Drill { title, game, clock } = other
-  @title == title and @game.looks_like(game) and @clock == clock
+  Drill { title, game, clock, has_old_minutes } = other
+  @title == title
+    and @game.looks_like(game)
+    and @clock == clock
+    and @has_old_minutes == has_old_minutes
 }
 
 // The minute that the clock shows, or the game's own if it's paused or further on.
@@ -67,6 +77,14 @@ pub fn Drill.catch_up(edit self, now: Moment) {
   }
 
   if @clock is not none { @game.advance_to(@minute_due(now)) }
+}
+
+// Visits may have shown the minutes since the last save, so they're played as they were then.
+pub fn Drill.play_old_minutes(edit self, now: Moment) {
+  require @has_old_minutes
+
+  @game = @game.played_by_old_rule(@minute_due(now))
+  @has_old_minutes = false
 }
 
 // Runs the clock at that pace from now on, or pauses it if there's none.

@@ -154,3 +154,26 @@ test "random games reach every hazard, blow fuses and are sometimes won" {
   expect seen.has(:refused(:unsafe(:parallel))) and seen.has(:blew_fuse)
   expect games.any(game => game.grid.is_restored())
 }
+
+// Returns whether the upgrade had to open the blown switches.
+fn expect_old_rule_agrees(game: Game, model: Model, minutes: Size) -> Bool {
+  var expected = Model { ..model, uses_old_rule: true }
+  for _ in 0..minutes { expected.tick() }
+  expected.uses_old_rule = false
+  is_exposed = expected.held().any(section => not expected.is_isolated(section))
+  if is_exposed { expected.blown = Set() }
+
+  expect_same(game.played_by_old_rule(game.minute + minutes), expected)
+  is_exposed
+}
+
+test "an old drill's last minutes agree with the model's old rule" {
+  var openings = 0
+  for seed in 0..20 {
+    _ = random_game.play(u64(seed), (game, model) => {
+      if expect_old_rule_agrees(game, model, 3 * seed) { openings += 1 }
+    })
+  }
+
+  expect openings > 0
+}

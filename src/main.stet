@@ -65,6 +65,8 @@ fn main() {
   // Check the settings first, since opening the data may upgrade it, and that can't be undone.
   http_config.validate(host)
   with saved_state.Store = database.open(), slots.Slots = slots.SlotTable.new() {
+    state.play_old_minutes()
+
     // Up to four cores serve requests.
     cores.each(config.core_count(port), _ => {
       http.serve(

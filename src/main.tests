@@ -4,7 +4,8 @@ import tasks
 import server/access_test { Customer }
 import server/request_search
 import server/scenarios {
-  Reply, TestClient, anonymous, as_user, day, kill, set_disk_fault, start, wait, write_file,
+  Reply, TestClient, anonymous, as_user, day, kill, power_loss, set_disk_fault, start, wait,
+  write_file,
 }
 import server/two_worlds
 import ./network { Point }
@@ -676,5 +677,36 @@ test "other old drills keep their blown switches, and follow the new rule" with 
 
     guarded = old_drill("behind open").skip_to(41)
     expect is_held(guarded) and position_of(guarded, "N1") == "blown"
+  })
+}
+
+// This one was saved at minute 0, with those same jobs and its clock at the pace of a real one.
+test "an old running drill keeps the repair that it began after its last save" with scenarios {
+  with_old_data(25m + 30s, () => {
+    drill = old_drill("running")
+    board = drill.ann.get(drill.path)
+    expect board.int_at("minute") == 25 and board.int_at("dark_minutes") == 1800
+    expect is_held(board) and position_of(board, "N5") == "open"
+
+    wait(1h)
+    expect_restored(drill.ann.get(drill.path), 62, 4464)
+  })
+}
+
+test "an old running drill keeps the score that it ended with" with scenarios {
+  with_old_data(day, () => {
+    drill = old_drill("running")
+    expect_restored(drill.ann.get(drill.path), 62, 4464)
+  })
+}
+
+test "the old rule ends at the first start, however often the server restarts" with scenarios {
+  with_old_data(10m, () => {
+    power_loss()
+    wait(1h)
+    start([])
+    drill = old_drill("running")
+    board = drill.ann.get(drill.path)
+    expect reports_of(board, "Red") == refused_behind_n5 and position_of(board, "N5") == "blown"
   })
 }

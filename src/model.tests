@@ -24,6 +24,7 @@ pub data Model {
   job_count: Size = 0,
   minute: Int = 0,
   total: Int = 0,
+  uses_old_rule: Bool = false,
 }
 
 pub fn Model.new(take town: Network, take breaks: List<Break>, depots: [Point]) -> Model {
@@ -48,8 +49,11 @@ pub fn Model.power(self, without: Int? = none) -> List<Bool> {
   power
 }
 
-// Walks out from the section, and stops only at switches that are open.
+// Walks out from the section, and stops only at switches that are open. By the old rule, it was
+// enough to be dark.
 pub fn Model.is_isolated(self, section: PlaceId) -> Bool {
+  if @uses_old_rule { return not @power()[section] }
+
   var reached = Set.of([section])
   for _ in @town.places {
     for id, switch in @town.switches {
@@ -109,7 +113,7 @@ fn Model.blow_fuses(edit self) {
   }
 }
 
-fn Model.held(self) -> List<Size> {
+pub fn Model.held(self) -> List<Size> {
   @crews.filter_map(crew => if crew.is_working and crew.jobs[0].task is :repair(section) {
     some(section)
   } else {

@@ -27,3 +27,35 @@ pub fn GameV1.upgraded(take self) -> Game {
   safe_grid = if is_safe { grid } else { grid.with_blown(Set()) }
   Game { grid: safe_grid, crews, calls, reports, minute, dark_minutes, job_count }
 }
+
+// The game as the old rule would have left it by that minute, and then upgraded. The two rules
+// agree while no switch is marked as blown, so this keeps those marks aside as the crews act.
+pub fn Game.played_by_old_rule(self, minute: Size) -> Game {
+  var game = copy self, blown = copy @grid.blown
+  while game.minute < minute and not game.grid.is_restored() {
+    next_due = game.crews.filter_map(crew => crew.current?.until).min() else minute
+    game.wait_until(min(next_due, minute))
+    for crew in 0..game.crews.size {
+      Assignment { job, stage, until } = game.crews[crew].current else continue
+      if until > game.minute { continue }
+
+      if not game.grid.blown.is_empty() { game.grid = game.grid.with_blown(Set()) }
+      game.act_if_due(crew)
+      if stage is :working and job.task is :open(switch) { _ = blown.swap_remove(switch) }
+      blown.retain(switch => not game.grid.circuit.closed[switch])
+      blown.add_all(game.grid.blown)
+    }
+  }
+
+  Game { grid, crews, calls, reports, minute: reached, dark_minutes, job_count } = take game
+  marked = grid.with_blown(blown)
+  GameV1 {
+    grid: marked,
+    crews,
+    calls,
+    reports,
+    minute: reached,
+    dark_minutes,
+    job_count,
+  }.upgraded()
+}

@@ -44,6 +44,21 @@ test "only the people in a drill can change it" {
   expect not is_allowed("cy", state => state.drills.remove("storm"))
 }
 
+test "the server itself may only bring an old running drill up to its clock" {
+  (member, is_old, minute, may) =
+    each(("", true, 7, true), ("", true, 8, false), ("", false, 7, false), ("cy", true, 7, false))
+
+  var before = with_anns_drill(), running = drill_at(5)
+  running.set_pace(60, Moment.epoch())
+  before.drills.put("storm", Drill { ..running, has_old_minutes: is_old })
+
+  running.game.advance_to(minute)
+  var after = copy before, tx = saved_state.fake_tx(member, Moment.from_seconds(120))
+  after.drills.put("storm", running)
+  saved_state.run_rules(before, after, edit tx)
+  expect (tx.broken_rule is none) == may
+}
+
 test "only the trainer chooses the players" {
   expect is_allowed("ann", state => seat(edit state, "storm", "cy", :dispatcher))
   expect is_allowed("bo", state => state.seats.remove(("storm", "bo")))
