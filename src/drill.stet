@@ -1,7 +1,7 @@
 // A game, and the clock that turns real time into its minutes. Nothing ticks in the background. The
 // game is deterministic, so each request just plays the minutes since the drill was last saved.
 import server/store
-import ./game { Game, GameV1 }
+import ./game { Game, SavedGame }
 import ./scenario { Title }
 
 pub type SecondsPerMinute = Int where 1 <= it <= 3600
@@ -32,7 +32,7 @@ pub Drill is store.Row {
 }
 
 // A drill as it was saved while a blown switch counted as isolation.
-data DrillV1 { title: Title, game: GameV1, clock: RunningClock? = none }
+data DrillV1 { title: Title, game: SavedGame, clock: RunningClock? = none }
 pub DrillV1 is store.Row
 
 pub fn Drill.new(take title: Title, take game: Game) -> Drill { Drill { title, game } }

@@ -244,10 +244,72 @@ pub proof fn every_path_from_a_source_is_live(
   }
 }
 
+// This is a record so that `any` and `every` cover paths of any length.
+spec data PowerPath { places: List<PlaceId> }
+
+// Whether the path leads from a source to `end`, with each place joined to the next by a closed
+// switch.
+spec fn is_path(network: Network, closed: [Bool], path: PowerPath, end: PlaceId) -> Bool {
+  places = path.places
+  places.size > 0
+    and (every place in places { place < network.places.size })
+    and network.places[places[0]].is_source
+    and places[places.size - 1] == end
+    and every step in 1..places.size {
+      any id, switch in network.switches {
+        closed.get(id) == true and switch.joins(places[step - 1], places[step])
+      }
+    }
+}
+
+pub spec fn has_path(network: Network, closed: [Bool], end: PlaceId) -> Bool {
+  any path: PowerPath { is_path(network, closed, path, end) }
+}
+
+// Tracing finds just the places that have such a path.
+pub proof fn live_means_a_path(network: Network, closed: [Bool], feeds: [Feed], place: PlaceId) {
+  require is_traced(network, closed, feeds), place < feeds.size
+  decreases feeds[place].depth()
+  claim feeds[place].is_live() == has_path(network, closed, place)
+
+  prove every path: PowerPath {
+    if is_path(network, closed, path, place) { feeds[place].is_live() }
+  } by {
+    every_path_from_a_source_is_live(network, closed, feeds, path.places)
+  }
+
+  if feeds[place] is :source {
+    prove is_path(network, closed, PowerPath { places: [place] }, place)
+  }
+
+  if feeds[place] is :fed(link) {
+    live_means_a_path(network, closed, feeds, link.upstream)
+    prove every path: PowerPath {
+      if is_path(network, closed, path, link.upstream) {
+        is_path(network, closed, PowerPath { places: path.places + [place] }, place)
+      }
+    }
+  }
+}
+
 // ## Opening switches
 
 pub spec fn closes_nothing(closed: [Bool], now_closed: [Bool]) -> Bool {
   now_closed.size == closed.size and every id in 0..closed.size { closed[id] or not now_closed[id] }
+}
+
+pub proof fn opening_adds_no_path(
+  network: Network,
+  closed: [Bool],
+  now_closed: [Bool],
+  end: PlaceId,
+) {
+  require closes_nothing(closed, now_closed)
+  claim if has_path(network, now_closed, end) { has_path(network, closed, end) }
+
+  prove every path: PowerPath {
+    if is_path(network, now_closed, path, end) { is_path(network, closed, path, end) }
+  }
 }
 
 // In a radial network, whatever stays live is fed just as it was.

@@ -41,12 +41,13 @@ pub type Game {
   pub readonly dark_minutes: Size = 0,
   job_count: Size = 0,
 }
-  // A section that a crew holds is isolated from every source, from the first minute to the last.
+  // A section that a crew holds has an open switch on every path to a source, from the first minute
+  // to the last.
   claim every crew in @crews {
-    if crew.held_section() is some(section) { @grid.is_isolated(section) }
+    if crew.held_section() is some(section) { @grid.is_behind_open_switches(section) }
   }
 
-  // Nobody repairs a live line, whatever `held_section` and `is_isolated` may say.
+  // Nobody repairs a live line, whatever `held_section` and `is_behind_open_switches` may say.
   claim every crew in @crews {
     if crew.current
         is some(Assignment { stage: :working, job: Job { task: :repair(section), .. }, .. }) {
@@ -63,8 +64,6 @@ pub type Game {
   claim every method except [advance_to, play_until, act_if_due, carry_out] {
     identical(@grid, old @grid)
   }
-
-pub Game is store.Row
 
 pub fn Game.new(take grid: Grid, crews: [(Name, Point)]) -> Game {
   Game { grid, crews: crews.map(((name, at)) => Crew { name, at }) }

@@ -87,29 +87,95 @@ fn fuse_protecting(circuit: Circuit, section: PlaceId) -> flow.Link {
   }
 }
 
-// Says of each switch whether it's closed or blown. A blown switch carries no power, but it
-// isolates nothing until a crew has opened it.
+// A blown switch carries no power, but it isn't open until a crew has opened it.
+spec fn Grid.is_open(self, switch: SwitchId) -> Bool {
+  not @circuit.is_closed(switch) and not @blown.has(switch)
+}
+
+spec fn Grid.crossable(self) -> [Bool] {
+  range_list(0, @circuit.closed.size).map(switch => not @is_open(switch))
+}
+
+// Whether every path from a source to this section passes through an open switch.
+pub spec fn Grid.is_behind_open_switches(self, section: PlaceId) -> Bool {
+  not flow.has_path(@circuit.network, @crossable(), section)
+}
+
+// Whether some path would have no open switch, were this one closed.
+spec fn Grid.would_expose(self, switch: SwitchId, section: PlaceId) -> Bool {
+  flow.has_path(@circuit.network, @crossable().with_item_at(switch, true), section)
+}
+
+// Says of each switch whether it's closed or blown.
 fn Grid.not_open(self) -> List<Bool> {
+  claim result == @crossable()
+
   List.filled_by(@circuit.closed.size, id => @circuit.closed[id] or @blown.has(id))
 }
 
-// Whether every path from this section to a source passes through an open switch.
 pub fn Grid.is_isolated(self, section: PlaceId) -> Bool {
-  flow.trace_feeds(@circuit.network, @not_open()).get(section) is some(:dead)
+  claim result == (@circuit.is_dark(section) and @is_behind_open_switches(section))
+
+  not_open = @not_open()
+  reach = flow.trace_feeds(@circuit.network, not_open)
+  prove if section < reach.size {
+    (reach[section] is :dead) == @is_behind_open_switches(section)
+  } by {
+    flow.live_means_a_path(@circuit.network, not_open, reach, section)
+  }
+
+  proof isolated_and_dark(self, section)
+  reach.get(section) is some(:dead)
+}
+
+// A section that's isolated is dark, and the two are the same if no switch is blown.
+proof fn isolated_and_dark(grid: Grid, section: PlaceId) {
+  claim if section < grid.circuit.feeds.size and grid.is_behind_open_switches(section) {
+    grid.circuit.is_dark(section)
+  }
+
+  claim if grid.blown.size == 0 and grid.circuit.is_dark(section) {
+    grid.is_behind_open_switches(section)
+  }
+
+  Circuit { network, closed, feeds, .. } = grid.circuit
+  if section < feeds.size { flow.live_means_a_path(network, closed, feeds, section) }
+  flow.opening_adds_no_path(network, grid.crossable(), closed, section)
+  if grid.blown.size == 0 {
+    flow.opening_adds_no_path(network, closed, grid.crossable(), section)
+  }
 }
 
 // The first of the held sections that wouldn't be isolated if this switch were closed.
 fn Grid.first_exposed_by(self, switch: SwitchId, held: [PlaceId]) -> PlaceId? {
+  claim (result is none) == every section in held { not @would_expose(switch, section) }
+  claim if result is some(section) { held.has(section) and @would_expose(switch, section) }
+
   if held.is_empty() { return none }
 
   var not_open = @not_open()
   not_open[switch] = true
   reach = flow.trace_feeds(@circuit.network, not_open)
+  prove every place, feed in reach { feed.is_live() == @would_expose(switch, place) } by {
+    flow.live_means_a_path(@circuit.network, not_open, reach, place)
+  }
+
   held.first_where(section => reach[section].is_live())
 }
 
 // The same grid with just those switches marked as blown. It's only for upgrading an old drill.
-pub fn Grid.with_blown(take self, take blown: Set<SwitchId>) -> Grid { Grid { ..self, blown } }
+pub fn Grid.with_blown(take self, take blown: Set<SwitchId>) -> Grid {
+  claim identical(result.circuit, old @circuit)
+  claim every section: PlaceId {
+    if (old blown).size == 0 and result.circuit.is_dark(section) {
+      result.is_behind_open_switches(section)
+    }
+  } by {
+    isolated_and_dark(result, section)
+  }
+
+  Grid { ..self, blown }
+}
 
 pub fn Grid.open(edit self, switch: SwitchId) {
   claim @circuit.switches_nothing_on(old @circuit)
@@ -117,6 +183,12 @@ pub fn Grid.open(edit self, switch: SwitchId) {
 
   // A blown fuse that a crew opens is then just open, and the others stay as they were.
   claim every id: SwitchId { @blown.has(id) == (id != switch and (old @blown).has(id)) }
+
+  claim every section: PlaceId {
+    if (old self).is_behind_open_switches(section) { @is_behind_open_switches(section) }
+  } by {
+    flow.opening_adds_no_path(@circuit.network, (old self).crossable(), @crossable(), section)
+  }
 
   @circuit.open(switch)
   _ = @blown.swap_remove(switch)
@@ -127,11 +199,18 @@ pub fn Grid.close(edit self, switch: SwitchId, held: [PlaceId]) -> Bool {
   claim @circuit.network == old @circuit.network
   claim if fails { identical(self, old self) }
   claim if succeeds {
-    every section in held { @circuit.is_dark(section) }
+    every section in held {
+      @circuit.is_dark(section) and @is_behind_open_switches(section)
+    }
+  }
+
+  // A close that would end a held section's isolation is refused for that reason before any other.
+  claim if any section in held { (old self).would_expose(switch, section) } {
+    fails :held(named) and held.has(named) and (old self).would_expose(switch, named)
   }
 
   // A safe close is never refused.
-  claim if (old self).first_exposed_by(switch, held) is none
+  claim if (every section in held { not (old self).would_expose(switch, section) })
       and circuit.is_safe(
         old @circuit.network,
         (old @circuit.closed).with_item_at(switch, true),
@@ -154,6 +233,7 @@ pub fn Grid.close(edit self, switch: SwitchId, held: [PlaceId]) -> Bool {
   newly_blown = blow_fuses(edit @circuit, @breaks)
   _ = @blown.swap_remove(switch)
   @blown.extend(newly_blown)
+  prove @crossable() == (old self).crossable().with_item_at(switch, true)
   newly_blown.is_empty()
 }
 
@@ -211,6 +291,11 @@ pub proof fn findings_hide_breaks(one: Grid, other: Grid) {
   claim if one.looks_like(other) {
     every section: PlaceId { one.finding(section) == other.finding(section) }
   }
+}
+
+// So a repair's `not_isolated` gives nothing away.
+pub proof fn isolation_hides_breaks(one: Grid, other: Grid, section: PlaceId) {
+  claim if one.looks_like(other) { one.is_isolated(section) == other.is_isolated(section) }
 }
 
 // Whether every break is repaired and every customer has power.

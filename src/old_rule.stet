@@ -1,8 +1,9 @@
 // Carries over a game that was saved under the old rule, by which any dark section was isolated.
 part of game
 
-// A crew here may hold a section behind only a blown switch, which a Game doesn't allow.
-pub type GameV1 {
+// A game as it's stored. In an old one, a crew may hold a section behind only a blown switch, which
+// a Game doesn't allow.
+pub type SavedGame {
   grid: Grid,
   crews: List<Crew>,
   calls: Switchboard = Switchboard(),
@@ -15,13 +16,29 @@ pub type GameV1 {
     if crew.held_section() is some(section) { @grid.circuit.is_dark(section) }
   }
 
-pub GameV1 is store.Row
+pub SavedGame is store.Row
+
+// A reader can't test a Game's claim about every path, so each is read back by way of `upgraded`,
+// which is proved to meet it. That changes nothing in a game that this version saved.
+pub Game is StandIn {
+  fn stand_in(self) -> SavedGame {
+    Game { grid, crews, calls, reports, minute, dark_minutes, job_count } = self
+    SavedGame { grid, crews, calls, reports, minute, dark_minutes, job_count }
+  }
+
+  fn from_stand_in(take saved: SavedGame) -> Game? { saved.upgraded() }
+}
 
 // If a repair is under way behind only a blown switch, the blown switches become open.
-pub fn GameV1.upgraded(take self) -> Game {
+pub fn SavedGame.upgraded(take self) -> Game {
   claim never panics
+  claim result.minute == old @minute and result.dark_minutes == old @dark_minutes
+  claim result.crews == old @crews and identical(result.grid.circuit, old @grid.circuit)
+  claim identical(result.grid, old @grid) or any crew in old @crews {
+    crew.held_section() is some(section) and not (old @grid).is_behind_open_switches(section)
+  }
 
-  GameV1 { grid, crews, calls, reports, minute, dark_minutes, job_count } = take self
+  SavedGame { grid, crews, calls, reports, minute, dark_minutes, job_count } = take self
   held = crews.filter_map(crew => crew.held_section())
   is_safe = held.all(section => grid.is_isolated(section))
   safe_grid = if is_safe { grid } else { grid.with_blown(Set()) }
@@ -49,7 +66,7 @@ pub fn Game.played_by_old_rule(self, minute: Size) -> Game {
 
   Game { grid, crews, calls, reports, minute: reached, dark_minutes, job_count } = take game
   marked = grid.with_blown(blown)
-  GameV1 {
+  SavedGame {
     grid: marked,
     crews,
     calls,
