@@ -10,6 +10,18 @@ from customers' calls, and patrols, switches and repairs to keep the total of da
 It listens on 127.0.0.1:8080 and saves to data/. Set `HOST`, `PORT` and `DATA` to change those, and
 `HOSTS` to the names that it's deployed under.
 
+The service is meant for a utility's own network. Anyone who can reach it may join, any member may be
+a trainer, and a trainer may seat any member without asking.
+
+A running drill follows the machine's clock. If that's set back, the drill's board goes back with it,
+though never past the last change.
+
+**Upgrading from when a blown fuse counted as isolation.** Old drills open with their minute and
+total. If a repair was under way behind only a blown switch, that drill's blown switches become
+`open`, and the repair goes on. The first start plays each running drill up to that moment by the old
+rule, and saves it, so it needs a disk that it can write to. The old version can't open the data
+afterwards, so take a backup first.
+
 ## A first drill
 
 A trainer may play every role, so one account is enough to try it.
@@ -50,7 +62,7 @@ with it, open or closed. So a 0 clears them all, and comparing neighbors' counts
 **A section is isolated** only if every path from it to any source passes through a switch whose
 position is `open`. Any open switch counts, however far away it is and whoever opened it, and so does
 a spare that was never closed. A `blown` switch carries no power, but it isolates nothing until a
-crew has opened it, whether it's a fuse or the switch at a source. So a dark section may not be isolated.
+crew has opened it, whether it's a fuse or the switch at a source. So being dark isn't enough.
 
 **The usual order of work** is patrol, open, repair, close. If a break on Frostford's School Hill has
 blown N5, patrol School Hill, open N5, repair School Hill and then close N5.
@@ -65,10 +77,12 @@ blown N5, patrol School Hill, open N5, repair School Hill and then close N5.
 | `close` a switch | the crew's leader | 5 minutes | it would end the isolation of a section that's `held`, feed one by two paths (`parallel`), or `overload` a line or a source |
 | `repair` a section | the crew's leader | the break's own time | the section is `not_isolated`, is `held` by another crew, or has `no_break_found` by a patrol |
 
-A crew holds a section while it works on the repair. Meanwhile, any close that would leave it
-with no open switch on some path to a source is refused, even if it would stay dark. A blown fuse may
-be closed if an open switch stands between it and each held section beyond it. A refusal drops that
-crew's queued switching and repairs. Closing onto a break isn't refused: it blows a fuse, perhaps a neighbor's.
+A crew holds a section while it works on the repair. Meanwhile, a close is refused if the section
+would no longer be isolated, even if it would stay dark. So a crew may close a blown fuse while a
+section beyond it is held, as long as an open switch stands between them.
+
+A refusal drops that crew's queued switching and repairs. Closing onto a break isn't refused: it
+blows a fuse, perhaps a neighbor's.
 
 **The drill ends** when every break is repaired and every customer has power. Its score is
 `dark_minutes`, and lower is better.
@@ -102,16 +116,22 @@ The proofs hold for every town and every order of events. They're about calls th
 they take the library's sign-in and store on trust. "The model" is a plain version of the game that
 goes a minute at a time, and is played beside the real one on random towns.
 
-**Repairs.** Proved: a section that a crew holds has no path of closed switches to any source, from
-the start of the repair to its end. The check on site allows a repair just when the section is
-isolated, nobody holds it and a patrol has found its break. A break goes away only when a crew that
-holds its section finishes the repair. That a crew gets on with its work is only tested, against the
-model.
+**Repairs.** Proved: a section that a crew holds has an open switch, and not just a blown one, on
+every path to every source, from the start of the repair to its end. The check on site allows a
+repair just when the section is isolated, nobody holds it and a patrol has found its break, and says
+`not_isolated` first. A break goes away only when a crew that holds its section finishes the repair.
+That a crew gets on with its work is only tested, against the model.
 
 **Switching.** Proved: no line or source ever carries more than its capacity, counting everyone that
-it feeds, and the grid never refuses a safe close. The switches that the storm or a close opens are
-marked blown, and one that a crew opens is not. Which fuse blows, and which reason a refused close
-gives, are only tested, against the model.
+it feeds, and the grid never refuses a safe close. It refuses one that would end a held section's
+isolation as `held`, and names such a section. The switches that the storm or a close opens are
+marked blown, and one that a crew opens is not. Which fuse blows, which of several held sections is
+named, and which reason any other refused close gives, are only tested, against the model.
+
+**Old drills.** Proved: converting a saved game keeps its minute, total, crews and power, leaves each
+held section isolated, and changes no switch unless one wasn't. Only tested: that the old files are
+read, on a folder that the old version wrote, and that a running drill's last minutes are played as
+that version would have, against the model.
 
 **The total.** Proved: however far a drill is advanced, each minute adds exactly the customers who
 are dark in it, and no order or cancellation adds or removes any. Catching up brings a running drill
@@ -143,8 +163,9 @@ reports, and the JSON itself, are only tested, field by field against the model.
   is only tested, and so is that an outsider learns nothing of a drill.
 - No route lets anyone but the trainer change a drill's players, except by leaving.
 
-**Checked at every save,** and not proved: only a drill's own people change it, only its trainer
-runs its clock or deletes it, its minute and total never go down, and the limits on drills and people.
+**Checked at every save,** and not proved: only a drill's own people change it, apart from the
+upgrade of an old running one; only its trainer runs its clock or deletes it; its minute and total never
+go down; and the limits on drills and people.
 
 **Also only tested:** travel and work times, against the model; the checks on a trainer's town;
 requests that arrive together, including that no write takes back what a visit has shown; that a
