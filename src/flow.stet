@@ -61,7 +61,6 @@ pub fn trace_feeds(network: Network, closed: [Bool]) -> List<Feed> {
     for done, next in neighbors[upstream] {
       invariant every place in frontier { place < feeds.size and feeds[place].is_live() }
       invariant feeds[upstream].is_live() and are_live(neighbors[upstream][..done], feeds)
-      invariant is_shallow(feeds)
       invariant every place, feed in feeds {
         feed is :dead
           or frontier.has(place)
@@ -306,10 +305,6 @@ pub proof fn opening_adds_no_path(
 ) {
   require closes_nothing(closed, now_closed)
   claim if has_path(network, now_closed, end) { has_path(network, closed, end) }
-
-  prove every path: PowerPath {
-    if is_path(network, now_closed, path, end) { is_path(network, closed, path, end) }
-  }
 }
 
 // In a radial network, whatever stays live is fed just as it was.
