@@ -1,10 +1,7 @@
 # Notes
 
 ## Open questions
-- **Which rule covers a running drill's minutes up to the upgrade?** Nothing records how far the
-  version in which a blown switch isolated had shown such a drill. Here every minute until this
-  version first starts is played by that old rule, so that no repair or final score is taken back.
-  That includes any minutes in which the server was down for the upgrade.
+None.
 
 ## Rules that must always hold
 1. A repair begins only when an open switch stands between its section and every source, on every
@@ -14,6 +11,15 @@
 4. Each dark customer adds exactly one to the total per minute, however often anyone looks.
 5. Players aren't told where a break is until a patrol has found it, even by a refusal.
 6. Only the people in a drill can see it, and each can only do their own role's part.
+7. Only the people in a drill change it, with one exception. A drill that was left running while a
+   blown switch counted as isolation is played by that old rule until the upgrade, downtime included.
+8. A rematch that's given the original's orders and cancellations, in the same order and minutes,
+   plays exactly as the original did.
+9. Making, playing or deleting a rematch changes nothing in the original, and a seat in one gives no
+   sight of the other.
+10. The debrief's sections add up to exactly the drill's total.
+11. Neither a debrief nor a rematch's board tells of a break that no patrol has found by that drill's
+    own minute.
 
 ## Other rules
 - Only the trainer makes minutes pass. A drill starts paused, and can run or be skipped ahead.
@@ -34,6 +40,12 @@
 - A close is refused for the load that it would pick up, even if a break would have blown a fuse.
 - Canceling a job loses its progress. A crew that was on the road starts again from where it last
   stopped, and goes on with the rest of its queue.
+- A crew is `traveling` from the minute that it sets out, including the minute that this takes even
+  when it's already on site. A repair that's refused on arrival adds no `working` time.
+- A rematch is refused for the caller's seat first, then for `no_history`, and then for a
+  `from_minute` that's out of range. A body that can't be read gets 400 before all of those, as on
+  the other routes, and so does one with a null.
+- A rematch from the minute at which a drill ended is already over.
 - A player's jobs stay queued after they leave. Jobs that are left when the drill ends are never done.
 - The board keeps only each section's latest call, which says what was true at that minute.
 - A running drill goes on while the server is down. Pausing it or changing its pace starts the
@@ -48,5 +60,5 @@
   way. Its names are matched exactly, and have up to 40 characters. Its title has up to 100.
 - A section has at most 10,000 customers and one break, which takes up to 1,440 minutes to repair. A
   demand or a capacity is at most 10,000,000 kW. A drill needs at least one break.
-- A trainer has at most 100 drills. A drill has at most 100 people, and 2,000 jobs over its life,
-  counting those that were canceled.
+- A trainer has at most 100 drills, counting rematches. A drill has at most 100 people, and 2,000 jobs
+  over its life, counting those that were canceled, and those from before a rematch's first minute.
