@@ -629,14 +629,16 @@ test "a spare won't join a held section to another source's blown switch" with s
 
 // ## Drills from before a blown fuse stopped counting as isolation
 
-// The previous version saved this folder in the first second of a scene. It has Ann's Frostford
+// The first version saved this folder in the first second of a scene. It has Ann's Frostford
 // drills, each with a title that says how she left it.
 const old_data = embed "../test/old_data/"
 
 // Starts this version on that data, once it's `age` old.
-fn with_old_data(age: Duration = 1s, scenario: fn()) {
+fn with_old_data(age: Duration = 1s, scenario: fn()) { with_data(old_data, age, scenario) }
+
+fn with_data(files: [(Str, [u8])], age: Duration, scenario: fn()) {
   scenarios.run(main, autostart: false, () => {
-    for (name, contents) in old_data { write_file("data/{name}", contents) }
+    for (name, contents) in files { write_file("data/{name}", contents) }
     wait(age)
     start([])
     scenario()
@@ -708,5 +710,29 @@ test "the old rule ends at the first start, however often the server restarts" w
     drill = old_drill("running")
     board = drill.ann.get(drill.path)
     expect reports_of(board, "Red") == refused_behind_n5 and position_of(board, "N5") == "blown"
+  })
+}
+
+// ## Drills from before a drill kept its history
+
+// The second version saved this folder, in the same way.
+const old_data_2 = embed "../test/old_data_2/"
+
+// Red had been told to patrol School Hill, open N5, repair it and close N5.
+test "a drill that the second version paused at minute 40 plays on" with scenarios {
+  with_data(old_data_2, 1s, () => {
+    drill = old_drill("paused")
+    board = drill.ann.get(drill.path)
+    expect board.int_at("minute") == 40 and board.int_at("dark_minutes") == 2880
+    expect_restored(drill.skip_to(100), 74, 5328)
+  })
+}
+
+// It was saved at minute 0, with the jobs of `repair_without_opening`.
+test "a drill that the second version left running isn't played by the old rule" with scenarios {
+  with_data(old_data_2, 25m + 30s, () => {
+    drill = old_drill("running")
+    board = drill.ann.get(drill.path)
+    expect board.int_at("minute") == 25 and reports_of(board, "Red") == refused_behind_n5
   })
 }
