@@ -1,8 +1,10 @@
 // The routes that set up a drill and show it.
+import error
 import json { Json }
 import server/http { Created, Reply, Request, Response, SignedIn }
 import server/verbs { Verbs }
 import ./board { Board }
+import ./debrief { Debrief, debrief_of }
 import ./drill { Drill }
 import ./scenario { Scenario }
 import ./state { database, State }
@@ -12,6 +14,7 @@ pub fn add_routes(edit router: http.Router<Text>) {
   router.with(http.Options { max_body: 1 << 20 }, group => group.write("POST /drills", create))
   router.read("GET /drills", list)
   router.read("GET /drills/:id", show)
+  router.read("GET /drills/:id/debrief", show_debrief)
   router.write("DELETE /drills/:id", delete)
 }
 
@@ -43,6 +46,19 @@ fn show(caller: SignedIn<Text>, request: Request, id: Str) -> Board {
 
 pub inline fn board_in(state: State, now: Moment, caller: SignedIn<Text>, id: Str) -> Board {
   Board(state.drill_at(now, caller, id, :look))
+}
+
+fn show_debrief(caller: SignedIn<Text>, request: Request, id: Str) -> Debrief {
+  now = turns.time_of_visit(id)
+  database.read(request, state => debrief_in(state, now, caller, id))
+}
+
+pub inline fn debrief_in(state: State, now: Moment, caller: SignedIn<Text>, id: Str) -> Debrief {
+  debrief_of(state.drill_at(now, caller, id, :look).game) else fail no_history()
+}
+
+fn no_history() -> error.Error {
+  error.conflict("this drill was begun before drills kept their history", code: "no_history")
 }
 
 fn delete(caller: SignedIn<Text>, request: Request, id: Str) -> Response {

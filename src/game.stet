@@ -5,6 +5,7 @@ import server/store
 import ./circuit { Hazard }
 import ./crew { Assignment, Crew, Job, Task, patrol_minutes, switching_minutes }
 import ./grid { Grid }
+import ./history { History }
 import ./network { Name, PlaceId, Point }
 import ./switchboard { Switchboard }
 
@@ -31,7 +32,7 @@ pub data Report { minute: Size, crew: CrewId, job: Job, outcome: Outcome }
 pub type OrderError = game_over | too_many_jobs | no_such_job
 
 // `minute` is the time since the storm, and `dark_minutes` is the total that customers have spent
-// without power.
+// without power. A game that an earlier version began has no `history`.
 pub type Game {
   pub readonly grid: Grid,
   pub readonly crews: List<Crew>,
@@ -40,6 +41,7 @@ pub type Game {
   pub readonly minute: Size = 0,
   pub readonly dark_minutes: Size = 0,
   job_count: Size = 0,
+  pub readonly history: History? = none,
 }
   // A section that a crew holds has an open switch on every path to a source, from the first minute
   // to the last.
@@ -66,14 +68,15 @@ pub type Game {
   }
 
 pub fn Game.new(take grid: Grid, crews: [(Name, Point)]) -> Game {
-  Game { grid, crews: crews.map(((name, at)) => Crew { name, at }) }
+  history = History(grid.circuit.network.places.size)
+  Game { grid, crews: crews.map(((name, at)) => Crew { name, at }), history }
 }
 
 pub fn Game.find_crew(self, name: Str) -> CrewId? { @crews.find_where(crew => crew.name == name) }
 
 // Whether the two games differ only in breaks that are still hidden.
 pub spec fn Game.looks_like(self, other: Game) -> Bool {
-  Game { grid, crews, calls, reports, minute, dark_minutes, job_count } = other
+  Game { grid, crews, calls, reports, minute, dark_minutes, job_count, history } = other
   @grid.looks_like(grid)
     and identical(@calls, calls)
     and @crews == crews
@@ -81,6 +84,7 @@ pub spec fn Game.looks_like(self, other: Game) -> Bool {
     and @minute == minute
     and @dark_minutes == dark_minutes
     and @job_count == job_count
+    and identical(@history, history)
 }
 
 // ## Orders
@@ -214,6 +218,7 @@ fn Game.wait_until(edit self, minute: Size) {
   claim @minute == minute and identical(@grid, old @grid)
 
   @calls.take_calls(@grid, @minute, minute)
+  if edit @history is some(history) { history.pass_minutes(@grid.circuit, @minute, minute) }
   @dark_minutes += (minute - @minute) * @grid.circuit.dark_customers()
   @minute = minute
 }

@@ -69,9 +69,9 @@ data Team { path: Text, trainer: TestClient, dispatcher: TestClient, leader: Tes
 const as_dispatcher = `{"role":"dispatcher"}`
 const as_red_leader = `{"role":"crew_leader","crews":["Red"]}`
 
-fn new_team(name: Str = "ann") -> Team {
+fn new_team(name: Str = "ann", mill: Str = "Mill") -> Team {
   (trainer, dispatcher, leader) = (sign_up(name), sign_up("{name}_desk"), sign_up("{name}_red"))
-  path = "/drills/{trainer.post("/drills", hamlet(name)).text_at("id")}"
+  path = "/drills/{trainer.post("/drills", hamlet(name).replace("Mill", mill)).text_at("id")}"
   expect trainer.put("{path}/players/{name}_desk", as_dispatcher).status() == 204
   expect trainer.put("{path}/players/{name}_red", as_red_leader).status() == 204
   Team { path, trainer, dispatcher, leader }
@@ -369,7 +369,8 @@ test "a save that's stuck holds up visits to its own drill, and no other" with s
 
 // The next three tests find each route by themselves, starting from the requests that this sends.
 fn set_up_customer(name: Str) -> Customer {
-  Team { path, trainer, dispatcher, leader } = new_team(name)
+  // A debrief has no title, so it's known by this section's name.
+  Team { path, trainer, dispatcher, leader } = new_team(name, mill: "{name} Mill")
   (spare, second_session) = (sign_up("{name}_spare"), log_in(name))
   expect trainer.put("{path}/players/{name}_spare", `{"role":"crew_leader","crews":["Red","Blue"]}`)
       .status()
@@ -718,12 +719,29 @@ test "the old rule ends at the first start, however often the server restarts" w
 // The second version saved this folder, in the same way.
 const old_data_2 = embed "../test/old_data_2/"
 
+fn expect_no_history(drill: Frostford) {
+  reply = drill.debrief()
+  expect reply.status() == 409 and reply.text_at("error") == "no_history"
+}
+
+test "the first version's drills have no history, even once they've played on" with scenarios {
+  with_old_data(10m, () => {
+    for title in ["behind blown", "running"] {
+      drill = old_drill(title)
+      expect_no_history(drill)
+      _ = drill.skip_to(30)
+      expect_no_history(drill)
+    }
+  })
+}
+
 // Red had been told to patrol School Hill, open N5, repair it and close N5.
 test "a drill that the second version paused at minute 40 plays on" with scenarios {
   with_data(old_data_2, 1s, () => {
     drill = old_drill("paused")
     board = drill.ann.get(drill.path)
     expect board.int_at("minute") == 40 and board.int_at("dark_minutes") == 2880
+    expect_no_history(drill)
     expect_restored(drill.skip_to(100), 74, 5328)
   })
 }
@@ -734,5 +752,79 @@ test "a drill that the second version left running isn't played by the old rule"
     drill = old_drill("running")
     board = drill.ann.get(drill.path)
     expect board.int_at("minute") == 25 and reports_of(board, "Red") == refused_behind_n5
+  })
+}
+
+// ## The debrief
+
+const reds_four_jobs: [Str] = ["patrol School Hill", "open N5", "repair School Hill", "close N5"]
+
+fn Frostford.debrief(self) -> Reply { @ann.get("{@path}/debrief") }
+
+fn Frostford.debrief_at(self, minute: Int) -> Reply {
+  _ = @skip_to(minute)
+  @debrief()
+}
+
+// Those fields of each item in one of a debrief's lists, as in "Red 24 50 0".
+fn rows_of(debrief: Reply, list: Str, fields: [Str]) -> List<Text> {
+  List.filled_by(debrief.int_at("{list}.size"), i => {
+    fields.map(field => debrief.json_at("{list}.{i}.{field}")).join(" ").replace(`"`, "")
+  })
+}
+
+fn curve_of(debrief: Reply) -> List<Text> {
+  rows_of(debrief, "curve", ["minute", "dark_customers"])
+}
+
+// This leaves out the sections that have all zeros.
+fn outages_of(debrief: Reply) -> List<Text> {
+  rows_of(debrief, "sections", ["name", "minutes_out", "dark_minutes", "outages", "longest_outage"])
+    .filter(row => not row.ends_with(" 0 0 0 0"))
+}
+
+test "a debrief shows where the total came from" with scenarios {
+  with_server(() => {
+    drill = Frostford([("School Hill", 30)])
+    expect curve_of(drill.debrief()) == ["0 72"] and outages_of(drill.debrief()) == []
+
+    drill.order("Red", reds_four_jobs)
+    debrief = drill.debrief_at(100)
+    expect_restored(debrief, 74, 5328)
+    expect curve_of(debrief) == ["0 72", "74 0"] and debrief.int_at("sections.size") == 12
+    expect outages_of(debrief) == ["School Hill 74 4440 1 74", "Quarry Road 74 888 1 74"]
+  })
+}
+
+test "power that comes and goes within a minute doesn't end an outage" with scenarios {
+  with_server(() => {
+    drill = Frostford([("School Hill", 30)])
+    for crew in ["Red", "Blue"] { drill.order(crew, ["open N7"]) }
+    for (minute, job) in [(23, "close N7"), (40, "close N7"), (50, "open N7")] {
+      _ = drill.skip_to(minute)
+      drill.order("Red", [job])
+    }
+
+    board = drill.skip_to(60)
+    expect reports_of(board, "Red")[..2] == ["18 open N7: done", "29 close N7: done"]
+    expect reports_of(board, "Blue") == ["29 open N7: done"]
+
+    debrief = drill.debrief()
+    expect debrief.int_at("dark_minutes") == 5120
+    expect curve_of(debrief) == ["0 72", "18 97", "46 72", "56 97"]
+    expect outages_of(debrief).last() == "Orchard Way 32 800 2 28"
+  })
+}
+
+test "every player gets a running drill's debrief, as up to date as its board" with scenarios {
+  with_server(() => {
+    Team { path, trainer, dispatcher, leader } = new_team()
+    expect trainer.put("{path}/clock", `{"seconds_per_minute":60}`).status() == 204
+    wait(10m)
+    for player in [trainer, dispatcher, leader] {
+      debrief = player.get("{path}/debrief")
+      expect debrief.int_at("minute") == 10 and debrief.int_at("dark_minutes") == 1200
+      expect outages_of(debrief) == ["Mill 10 1000 1 10", "Farm 10 200 1 10"]
+    }
   })
 }

@@ -9,7 +9,8 @@ import ./switchboard { Call }
 // The crew is on the first of its `jobs`, and has spent `minutes` on the trip or on the work.
 pub data ModelCrew { at: Point, jobs: List<Job> = [], is_working: Bool = false, minutes: Int = 0 }
 
-// `dark_for` has the number of minutes that each place's present outage has lasted.
+// `dark_for` has the number of minutes that each place's present outage has lasted, and
+// `past_power` says which places had power in each minute that has passed.
 pub data Model {
   town: Network,
   closed: List<Bool>,
@@ -18,6 +19,7 @@ pub data Model {
   blown: Set<SwitchId> = Set(),
   dark_for: Map<PlaceId, Int> = Map(),
   calls: Map<PlaceId, Call> = Map(),
+  past_power: List<List<Bool>> = [],
   patrolled: List<Int> = [],
   repaired: List<Int> = [],
   reports: List<Report> = [],
@@ -191,6 +193,7 @@ fn Model.take_calls(edit self) {
 pub fn Model.tick(edit self) {
   if @is_over() { return }
   @total += @dark()
+  @past_power.push(@power())
   @minute += 1
   @take_calls()
   for crew in 0..@crews.size {

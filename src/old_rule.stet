@@ -11,6 +11,7 @@ pub type SavedGame {
   minute: Size = 0,
   dark_minutes: Size = 0,
   job_count: Size = 0,
+  history: History? = none,
 }
   claim every crew in @crews {
     if crew.held_section() is some(section) { @grid.circuit.is_dark(section) }
@@ -22,8 +23,8 @@ pub SavedGame is store.Row
 // which is proved to meet it. That changes nothing in a game that this version saved.
 pub Game is StandIn {
   fn stand_in(self) -> SavedGame {
-    Game { grid, crews, calls, reports, minute, dark_minutes, job_count } = self
-    SavedGame { grid, crews, calls, reports, minute, dark_minutes, job_count }
+    Game { grid, crews, calls, reports, minute, dark_minutes, job_count, history } = self
+    SavedGame { grid, crews, calls, reports, minute, dark_minutes, job_count, history }
   }
 
   fn from_stand_in(take saved: SavedGame) -> Game? { saved.upgraded() }
@@ -38,11 +39,11 @@ pub fn SavedGame.upgraded(take self) -> Game {
     crew.held_section() is some(section) and not (old @grid).is_behind_open_switches(section)
   }
 
-  SavedGame { grid, crews, calls, reports, minute, dark_minutes, job_count } = take self
+  SavedGame { grid, crews, calls, reports, minute, dark_minutes, job_count, history } = take self
   held = crews.filter_map(crew => crew.held_section())
   is_safe = held.all(section => grid.is_isolated(section))
   safe_grid = if is_safe { grid } else { grid.with_blown(Set()) }
-  Game { grid: safe_grid, crews, calls, reports, minute, dark_minutes, job_count }
+  Game { grid: safe_grid, crews, calls, reports, minute, dark_minutes, job_count, history }
 }
 
 // The game as the old rule would have left it by that minute, and then upgraded. The two rules
@@ -64,7 +65,8 @@ pub fn Game.played_by_old_rule(self, minute: Size) -> Game {
     }
   }
 
-  Game { grid, crews, calls, reports, minute: reached, dark_minutes, job_count } = take game
+  Game { grid, crews, calls, reports, minute: reached, dark_minutes, job_count, history } =
+    take game
   marked = grid.with_blown(blown)
   SavedGame {
     grid: marked,
@@ -74,5 +76,6 @@ pub fn Game.played_by_old_rule(self, minute: Size) -> Game {
     minute: reached,
     dark_minutes,
     job_count,
+    history,
   }.upgraded()
 }
