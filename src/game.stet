@@ -68,7 +68,7 @@ pub type Game {
   }
 
 pub fn Game.new(take grid: Grid, crews: [(Name, Point)]) -> Game {
-  history = History(grid.circuit.network.places.size)
+  history = History(grid.circuit.network.places.size, crews.size)
   Game { grid, crews: crews.map(((name, at)) => Crew { name, at }), history }
 }
 
@@ -218,7 +218,7 @@ fn Game.wait_until(edit self, minute: Size) {
   claim @minute == minute and identical(@grid, old @grid)
 
   @calls.take_calls(@grid, @minute, minute)
-  if edit @history is some(history) { history.pass_minutes(@grid.circuit, @minute, minute) }
+  if edit @history is some(history) { history.pass_minutes(@grid.circuit, @crews, @minute, minute) }
   @dark_minutes += (minute - @minute) * @grid.circuit.dark_customers()
   @minute = minute
 }

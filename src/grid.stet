@@ -10,14 +10,16 @@ pub data Break { section: PlaceId, repair_minutes: RepairMinutes }
 // What the players know about a section.
 pub type Finding = unknown | clear | broken(RepairMinutes) | repaired
 
-// `breaks` has those that are still to be repaired. It's the drill's secret, so package.stet limits
-// who may call the methods that give it away.
+// `breaks` has those that are still to be repaired, and `storm` has all that there were at first,
+// unless an earlier version began the game. They're the drill's secret, so package.stet limits who
+// may call the methods that give them away.
 pub type Grid {
   pub readonly circuit: Circuit,
   pub readonly blown: Set<SwitchId>,
   breaks: List<Break>,
   patrolled: Set<PlaceId> = Set(),
   repaired: Set<PlaceId> = Set(),
+  storm: List<Break> = [],
 }
   // A broken section never has power.
   claim every broken in @breaks { @circuit.is_dark(broken.section) }
@@ -38,7 +40,7 @@ pub fn Grid.new(take circuit: Circuit, take breaks: List<Break>) -> Grid {
   }
 
   blown = blow_fuses(edit circuit, breaks)
-  Grid { circuit, blown: Set.of(blown), breaks }
+  Grid { circuit, blown: Set.of(blown), storm: breaks, breaks }
 }
 
 spec fn has_opened(before: Circuit, after: Circuit, switch: SwitchId) -> Bool {
@@ -269,6 +271,13 @@ pub fn Grid.finding(self, section: PlaceId) -> Finding {
   }
 
   if @repaired.has(section) { :repaired } else { :clear }
+}
+
+// How long the storm's break on that section takes to repair, if a patrol has found it. Unlike the
+// finding, this stays once it's repaired.
+pub fn Grid.found_break(self, section: PlaceId) -> RepairMinutes? {
+  if not @patrolled.has(section) { return none }
+  @storm.first_where(broken => broken.section == section)?.repair_minutes
 }
 
 // Whether the two grids differ only in the breaks on sections that no patrol has visited. Players

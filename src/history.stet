@@ -1,6 +1,7 @@
 // What a game remembers of its past, since the grid and the crews only show the present.
 import server/store
 import ./circuit { Circuit }
+import ./crew { Crew, Stage }
 
 // From that minute on, that many customers were dark.
 pub data CurvePoint { minute: Size, dark_customers: Size }
@@ -9,23 +10,38 @@ pub data CurvePoint { minute: Size, dark_customers: Size }
 // power in the last minute.
 pub data Outages { minutes: Size = 0, count: Size = 0, longest: Size = 0, present: Size = 0 }
 
-// `outages` has an item for each place. The `curve` covers only the minutes that have passed.
-pub type History { curve: List<CurvePoint> = [], pub readonly outages: List<Outages> }
+// A crew's minutes, whatever came of its jobs.
+pub data Timesheet { traveling: Size = 0, working: Size = 0, idle: Size = 0 }
+
+// `outages` has an item for each place, and `timesheets` has one for each crew. The `curve` covers
+// only the minutes that have passed.
+pub type History {
+  curve: List<CurvePoint> = [],
+  pub readonly outages: List<Outages>,
+  pub readonly timesheets: List<Timesheet>,
+}
 
 pub History is store.Row
 
-pub fn History.new(place_count: Size) -> History {
-  History { outages: List.filled(place_count, Outages {}) }
+pub fn History.new(place_count: Size, crew_count: Size) -> History {
+  History {
+    outages: List.filled(place_count, Outages {}),
+    timesheets: List.filled(crew_count, Timesheet {}),
+  }
 }
 
-// Records the minutes from `from` until `to`, in which the circuit stays as it is. What comes and
-// goes within a minute never gets here, so it doesn't count.
-pub fn History.pass_minutes(edit self, circuit: Circuit, from: Size, to: Size) {
+// Records the minutes from `from` until `to`, in which the circuit and the crews stay as they are.
+// What comes and goes within a minute never gets here, so it doesn't count.
+pub fn History.pass_minutes(edit self, circuit: Circuit, crews: [Crew], from: Size, to: Size) {
   require from < to
 
   extend_curve(edit @curve, from, circuit.dark_customers())
   for place in 0..@outages.size {
     @outages[place] = @outages[place].after(to - from, circuit.is_dark(place))
+  }
+
+  for id, crew in crews {
+    @timesheets[id] = @timesheets[id].after(to - from, crew.current?.stage)
   }
 }
 
@@ -51,5 +67,13 @@ fn Outages.after(self, minutes: Size, is_dark: Bool) -> Outages {
     count: if @present == 0 { @count + 1 } else { @count },
     longest: max(@longest, present),
     present,
+  }
+}
+
+fn Timesheet.after(self, minutes: Size, stage: Stage?) -> Timesheet {
+  match stage {
+    some(:traveling) => Timesheet { ..self, traveling: @traveling + minutes }
+    some(:working) => Timesheet { ..self, working: @working + minutes }
+    none => Timesheet { ..self, idle: @idle + minutes }
   }
 }

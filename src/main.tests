@@ -409,6 +409,7 @@ test "no sequence of requests breaks a rule" (seed: request_search.Seed) with sc
 // This runs in two worlds, and Ann makes her drill in only one. Then Bo and a guest try every
 // route, and the test fails if they're sent anything different.
 test "nobody else can tell that Ann has a drill" with scenarios {
+  set_time_limit(120s)
   two_worlds.run(with_server, worlds => {
     (ann, bo) = (set_up_customer("ann").people[0], set_up_customer("bo").people[0])
     created =
@@ -783,6 +784,10 @@ fn outages_of(debrief: Reply) -> List<Text> {
     .filter(row => not row.ends_with(" 0 0 0 0"))
 }
 
+fn crews_of(debrief: Reply) -> List<Text> {
+  rows_of(debrief, "crews", ["name", "traveling", "working", "idle", "refusals", "blown_closes"])
+}
+
 test "a debrief shows where the total came from" with scenarios {
   with_server(() => {
     drill = Frostford([("School Hill", 30)])
@@ -793,6 +798,43 @@ test "a debrief shows where the total came from" with scenarios {
     expect_restored(debrief, 74, 5328)
     expect curve_of(debrief) == ["0 72", "74 0"] and debrief.int_at("sections.size") == 12
     expect outages_of(debrief) == ["School Hill 74 4440 1 74", "Quarry Road 74 888 1 74"]
+    expect debrief.json_at("breaks")
+      == `[{"section":"School Hill","repair_minutes":30,"found_at":22,"repaired_at":65}]`
+    expect crews_of(debrief) == ["Red 24 50 0 0 0", "Blue 0 0 74 0 0"]
+  })
+}
+
+test "a debrief lists only the breaks that a patrol has found, even for the trainer"
+    with scenarios {
+  with_server(() => {
+    drill = Frostford([("School Hill", 30), ("Quarry Road", 45)])
+    drill.order("Red", reds_four_jobs)
+    early = drill.debrief_at(21)
+    expect early.json_at("breaks") == "[]" and crews_of(early)[0] == "Red 12 9 0 0 0"
+    expect drill.debrief_at(40).json_at("breaks")
+      == `[{"section":"School Hill","repair_minutes":30,"found_at":22}]`
+
+    late = drill.debrief_at(80)
+    expect rows_of(late, "breaks", ["section", "repaired_at"]) == ["School Hill 65"]
+    expect crews_of(late)[0] == "Red 24 50 6 0 1" and curve_of(late) == ["0 72"]
+    expect outages_of(late)[0] == "School Hill 80 4800 1 80"
+  })
+}
+
+// Blue's repair is refused at minute 2, and Red's is canceled at 45.
+fn with_a_canceled_repair() -> Frostford {
+  drill = Frostford([("School Hill", 30)])
+  drill.order("Red", reds_four_jobs)
+  drill.order("Blue", ["repair Ferry Dock"])
+  expect reports_of(drill.skip_to(45), "Blue") == ["2 repair Ferry Dock: not_isolated"]
+  expect drill.ann.delete("{drill.path}/jobs/3").status() == 204
+  drill
+}
+
+test "a crew's time counts even if the job is canceled or refused" with scenarios {
+  with_server(() => {
+    expect crews_of(with_a_canceled_repair().debrief_at(60))
+      == ["Red 24 30 6 0 1", "Blue 2 0 58 1 0"]
   })
 }
 

@@ -7,7 +7,17 @@ import ./network { Network, PlaceId, Point, SwitchId }
 import ./switchboard { Call }
 
 // The crew is on the first of its `jobs`, and has spent `minutes` on the trip or on the work.
-pub data ModelCrew { at: Point, jobs: List<Job> = [], is_working: Bool = false, minutes: Int = 0 }
+// `past` has a word for what it did in each minute that has passed.
+pub data ModelCrew {
+  at: Point,
+  jobs: List<Job> = [],
+  is_working: Bool = false,
+  minutes: Int = 0,
+  past: List<Text> = [],
+}
+
+// A break that a patrol has found.
+pub data Found { repair_minutes: Int, minute: Int, repaired_at: Int? = none }
 
 // `dark_for` has the number of minutes that each place's present outage has lasted, and
 // `past_power` says which places had power in each minute that has passed.
@@ -21,6 +31,7 @@ pub data Model {
   calls: Map<PlaceId, Call> = Map(),
   past_power: List<List<Bool>> = [],
   patrolled: List<Int> = [],
+  found: Map<PlaceId, Found> = Map(),
   repaired: List<Int> = [],
   reports: List<Report> = [],
   job_count: Size = 0,
@@ -194,6 +205,12 @@ pub fn Model.tick(edit self) {
   if @is_over() { return }
   @total += @dark()
   @past_power.push(@power())
+  for edit crew in @crews {
+    crew.past.push(
+      if crew.jobs.is_empty() { "idle" } else if crew.is_working { "working" } else { "traveling" }
+    )
+  }
+
   @minute += 1
   @take_calls()
   for crew in 0..@crews.size {
@@ -234,6 +251,10 @@ fn Model.work(edit self, crew: Int, task: Task) {
   minutes = @crews[crew].minutes
   match task {
     :patrol(section) if minutes == 10 => {
+      if not @patrolled.has(section) and @repair_minutes(section) is some(repair_minutes) {
+        @found[section] = Found { repair_minutes, minute: @minute }
+      }
+
       @patrolled.push(section)
       @end_task(crew, if @repair_minutes(section) is none { :found_nothing } else { :found_break })
     }
@@ -246,6 +267,7 @@ fn Model.work(edit self, crew: Int, task: Task) {
     :repair(section) if @repair_minutes(section) == minutes => {
       @breaks.retain(broken => broken.section != section)
       @repaired.push(section)
+      if edit @found.get(section) is some(found) { found.repaired_at = @minute }
       @end_task(crew, :done)
     }
     else => {}
