@@ -5,7 +5,7 @@ import server/store
 import ./circuit { Hazard }
 import ./crew { Assignment, Crew, Job, Task, patrol_minutes, switching_minutes }
 import ./grid { Grid }
-import ./history { History }
+import ./history { Command, History }
 import ./network { Name, PlaceId, Point }
 import ./switchboard { Switchboard }
 
@@ -68,7 +68,7 @@ pub type Game {
   }
 
 pub fn Game.new(take grid: Grid, crews: [(Name, Point)]) -> Game {
-  history = History(grid.circuit.network.places.size, crews.size)
+  history = History(grid.circuit.network.places.size, crews)
   Game { grid, crews: crews.map(((name, at)) => Crew { name, at }), history }
 }
 
@@ -103,9 +103,7 @@ pub fn Game.order(edit self, crew: CrewId, task: Task) -> Size {
   if @grid.is_restored() { fail OrderError.game_over }
   if @job_count >= max_jobs { fail OrderError.too_many_jobs }
 
-  @job_count += 1
-  @crews[crew].queue.push(Job { id: @job_count, task })
-  if @crews[crew].current is none { @crews[crew].move_on(@grid.circuit.network, @minute) }
+  @obey(:order(crew, task))
   @job_count
 }
 
@@ -135,12 +133,24 @@ pub fn Game.cancel(edit self, id: Int) {
 
   if @grid.is_restored() { fail OrderError.game_over }
   (crew, job) = @find_job(id) else fail OrderError.no_such_job
+  @obey(:cancel(crew, job))
+}
 
-  if @crews[crew].current?.job == job {
-    @end_job(crew, job, :canceled)
-  } else {
-    @crews[crew].queue.retain(queued => queued != job)
-    @report(crew, job, :canceled)
+// Every command takes effect here, so that none is missing from the history.
+fn Game.obey(edit self, command: Command) {
+  if edit @history is some(history) { history.note(@minute, command) }
+
+  match command {
+    :order(crew, task) => {
+      @job_count += 1
+      @crews[crew].queue.push(Job { id: @job_count, task })
+      if @crews[crew].current is none { @crews[crew].move_on(@grid.circuit.network, @minute) }
+    }
+    :cancel(crew, job) if @crews[crew].current?.job == job => @end_job(crew, job, :canceled)
+    :cancel(crew, job) => {
+      @crews[crew].queue.retain(queued => queued != job)
+      @report(crew, job, :canceled)
+    }
   }
 }
 
@@ -221,6 +231,23 @@ fn Game.wait_until(edit self, minute: Size) {
   if edit @history is some(history) { history.pass_minutes(@grid.circuit, @crews, @minute, minute) }
   @dark_minutes += (minute - @minute) * @grid.circuit.dark_customers()
   @minute = minute
+}
+
+// The game as it stood in that minute, once the crews had acted and before any command was given.
+// It's played again from the storm, so it knows nothing of what came later.
+pub fn Game.rewound_to(self, minute: Size) -> Game {
+  require minute <= @minute
+
+  history = @history else panic("only a game with a history is rewound")
+  var game = Game(@grid.just_after_the_storm(), history.depots)
+  for given in history.commands {
+    if given.minute >= minute { break }
+    game.advance_to(given.minute)
+    game.obey(given.command)
+  }
+
+  game.advance_to(minute)
+  game
 }
 
 // ## Work

@@ -1,3 +1,8 @@
+import json
+import ./board { Board }
+import ./debrief { debrief_of }
+import ./drill { Drill }
+import ./history { Given }
 import ./model { Model }
 import ./network { SwitchId }
 import ./random_game
@@ -176,4 +181,65 @@ test "an old drill's last minutes agree with the model's old rule" {
   }
 
   expect openings > 0
+}
+
+// ## Rewinding
+
+// All that a player or the trainer can see.
+fn shown(game: Game) -> Text {
+  debrief = debrief_of(game) else panic("a new game has a history")
+  breaks = game.grid.unrepaired_breaks()
+  "{json.encode(Board(Drill("Storm", game)))} {json.encode(debrief)} {breaks}"
+}
+
+// Gives each command in its own minute, as a player would.
+fn give(edit game: Game, commands: [Given]) {
+  for given in commands {
+    game.advance_to(given.minute)
+    match given.command {
+      :order(crew, task) => _ = game.order(crew, task)
+      :cancel(_, job) => game.cancel(job.id)
+    }
+  }
+}
+
+// Returns a random game as it ends, and the commands that the model was given.
+fn played_at_random(seed: u64) -> (Game, List<Given>) {
+  var commands = List<Given>()
+  game = random_game.play(seed, (_, model) => { commands = model.commands })
+  (game, commands)
+}
+
+test "a game rewinds to just what it showed in each minute, and so does a rewound one" (seed: u64) {
+  (original, commands) = played_at_random(seed)
+  var slow = random_game.start(seed), seen = List<Text>()
+  for minute in 0..=original.minute {
+    slow.advance_to(minute)
+    seen.push(shown(slow))
+    rewound = original.rewound_to(minute)
+    expect shown(rewound) == seen[minute]
+    expect shown(rewound.rewound_to(minute / 2)) == seen[minute / 2]
+    give(edit slow, commands.filter(given => given.minute == minute))
+  }
+}
+
+test "a rewound game that's given the same commands ends as the original did" (seed: u64) {
+  (original, commands) = played_at_random(seed)
+  for minute in 0..=original.minute by 7 {
+    var again = original.rewound_to(minute)
+    give(edit again, commands.filter(given => given.minute >= minute))
+    again.advance_to(original.minute)
+    expect shown(again) == shown(original)
+  }
+}
+
+test "a rewound game has only the jobs left that the original had then" {
+  var game = game_with([farm])
+  order_all(edit game, red, List.filled(1999, Task.patrol(mill)))
+  game.advance_to(1)
+  order_all(edit game, red, [:patrol(mill)])
+
+  var rewound = game.rewound_to(1)
+  expect rewound.order(blue, :patrol(mill)) == 2000
+  expect rewound.order(blue, :patrol(mill)) fails OrderError.too_many_jobs
 }

@@ -43,6 +43,12 @@ pub fn Grid.new(take circuit: Circuit, take breaks: List<Break>) -> Grid {
   Grid { circuit, blown: Set.of(blown), storm: breaks, breaks }
 }
 
+// The same storm strikes the same town again.
+pub fn Grid.just_after_the_storm(self) -> Grid {
+  normal = circuit.normal(@circuit.network) catch _ { panic("the town worked before the storm") }
+  Grid(normal, @storm)
+}
+
 spec fn has_opened(before: Circuit, after: Circuit, switch: SwitchId) -> Bool {
   before.is_closed(switch) and not after.is_closed(switch)
 }

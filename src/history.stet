@@ -1,7 +1,14 @@
 // What a game remembers of its past, since the grid and the crews only show the present.
 import server/store
 import ./circuit { Circuit }
-import ./crew { Crew, Stage }
+import ./crew { Crew, Job, Stage, Task }
+import ./game { CrewId }
+import ./network { Name, Point }
+
+pub type Command = order(CrewId, Task) | cancel(CrewId, Job)
+
+// A command that was accepted in that minute.
+pub data Given { minute: Size, command: Command }
 
 // From that minute on, that many customers were dark.
 pub data CurvePoint { minute: Size, dark_customers: Size }
@@ -14,8 +21,10 @@ pub data Outages { minutes: Size = 0, count: Size = 0, longest: Size = 0, presen
 pub data Timesheet { traveling: Size = 0, working: Size = 0, idle: Size = 0 }
 
 // `outages` has an item for each place, and `timesheets` has one for each crew. The `curve` covers
-// only the minutes that have passed.
+// only the minutes that have passed. `depots` says where the crews began.
 pub type History {
+  pub readonly depots: List<(Name, Point)>,
+  pub readonly commands: List<Given> = [],
   curve: List<CurvePoint> = [],
   pub readonly outages: List<Outages>,
   pub readonly timesheets: List<Timesheet>,
@@ -23,11 +32,16 @@ pub type History {
 
 pub History is store.Row
 
-pub fn History.new(place_count: Size, crew_count: Size) -> History {
+pub fn History.new(place_count: Size, depots: [(Name, Point)]) -> History {
   History {
+    depots: copy depots,
     outages: List.filled(place_count, Outages {}),
-    timesheets: List.filled(crew_count, Timesheet {}),
+    timesheets: List.filled(depots.size, Timesheet {}),
   }
+}
+
+pub fn History.note(edit self, minute: Size, command: Command) {
+  @commands.push(Given { minute, command })
 }
 
 // Records the minutes from `from` until `to`, in which the circuit and the crews stay as they are.

@@ -3,6 +3,7 @@
 import ./crew { Job, Task }
 import ./game { Outcome, Report }
 import ./grid { Break }
+import ./history { Given }
 import ./network { Network, PlaceId, Point, SwitchId }
 import ./switchboard { Call }
 
@@ -34,6 +35,7 @@ pub data Model {
   found: Map<PlaceId, Found> = Map(),
   repaired: List<Int> = [],
   reports: List<Report> = [],
+  commands: List<Given> = [],
   job_count: Size = 0,
   minute: Int = 0,
   total: Int = 0,
@@ -290,6 +292,7 @@ fn Model.report(edit self, crew: Int, job: Job, outcome: Outcome) {
 }
 
 pub fn Model.order(edit self, crew: Int, task: Task) -> Size {
+  @commands.push(Given { minute: @minute, command: :order(crew, task) })
   @job_count += 1
   @crews[crew].jobs.push(Job { id: @job_count, task })
   @job_count
@@ -297,6 +300,7 @@ pub fn Model.order(edit self, crew: Int, task: Task) -> Size {
 
 // Cancels the job at that position in the crew's list.
 pub fn Model.cancel(edit self, crew: Int, position: Int) {
+  @commands.push(Given { minute: @minute, command: :cancel(crew, @crews[crew].jobs[position]) })
   if position == 0 { return @end_task(crew, :canceled) }
   @report(crew, @crews[crew].jobs.remove(position), :canceled)
 }

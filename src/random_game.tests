@@ -60,9 +60,7 @@ fn random_tasks(edit rng: random.Rng, breaks: [Break], blown: [SwitchId]) -> Lis
   }
 }
 
-// Calls `check` after each round of orders and minutes, and returns the game as it ends.
-pub fn play(seed: u64, check: fn(Game, Model)) -> Game {
-  var rng = random.new(seed)
+fn random_storm(edit rng: random.Rng) -> (Game, Model) {
   town = random_town(edit rng)
   breaks = [2 + rng.below(3), 5 + rng.below(3)].map(section => Break {
     section,
@@ -71,8 +69,20 @@ pub fn play(seed: u64, check: fn(Game, Model)) -> Game {
 
   depots = List.filled_by(3, _ => random_point(edit rng))
   crews = List.filled_by(3, id => (Name("crew {id}"), depots[id]))
-  var game = Game(Grid(circuit.normal(town), breaks), crews)
-  var model = Model(town, breaks, depots)
+  (Game(Grid(circuit.normal(town), breaks), crews), Model(town, breaks, depots))
+}
+
+// The game that `play` begins with.
+pub fn start(seed: u64) -> Game {
+  var rng = random.new(seed)
+  random_storm(edit rng).0
+}
+
+// Calls `check` after each round of orders and minutes, and returns the game as it ends.
+pub fn play(seed: u64, check: fn(Game, Model)) -> Game {
+  var rng = random.new(seed)
+  var (game, model) = random_storm(edit rng)
+  breaks = copy model.breaks
   for _ in 0..50 {
     if model.is_over() { break }
 
