@@ -1,4 +1,4 @@
-// The routes that set up a drill and show it.
+// The routes that set up a drill or a rematch, and show it.
 import error
 import json { Json }
 import server/http { Created, Reply, Request, Response, SignedIn }
@@ -6,12 +6,13 @@ import server/verbs { Verbs }
 import ./board { Board }
 import ./debrief { Debrief, debrief_of }
 import ./drill { Drill }
-import ./scenario { Scenario }
+import ./scenario { Scenario, Title }
 import ./state { database, State }
 import ./turns
 
 pub fn add_routes(edit router: http.Router<Text>) {
   router.with(http.Options { max_body: 1 << 20 }, group => group.write("POST /drills", create))
+  router.write("POST /drills/:id/rematch", rematch)
   router.read("GET /drills", list)
   router.read("GET /drills/:id", show)
   router.read("GET /drills/:id/debrief", show_debrief)
@@ -25,6 +26,35 @@ fn create(caller: SignedIn<Text>, request: Request, scenario: Scenario) -> Respo
   database.write(request, caller, (state, tx) => {
     Created(DrillId { id: state.add_drill(edit tx, drill) }).respond()
   })
+}
+
+data Rematch { from_minute: Int = 0, title: Title? = none }
+Rematch is Json { null_is_none = false }
+
+// The original is replayed before the write, so that other drills' writes don't wait for that.
+fn rematch(caller: SignedIn<Text>, request: Request, id: Str, asked: Rematch) -> Response {
+  now = turns.time_of_visit(id)
+  drill = database.read(request, state => rematch_in(state, now, caller, id, asked)) catch refusal {
+    // A write answers a repeated request as it did the first, even if the original is gone by now.
+    return database.write(request, caller, (_, _) => fail refusal)
+  }
+
+  database.write(request, caller, (state, tx) => {
+    Created(DrillId { id: state.add_drill(edit tx, drill) }).respond()
+  })
+}
+
+fn rematch_in(state: State, now: Moment, caller: SignedIn<Text>, id: Str, asked: Rematch) -> Drill {
+  original = state.drill_at(now, caller, id, :supervise)
+  if original.game.history is none { fail no_history() }
+  if not (0 <= asked.from_minute <= original.game.minute) {
+    fail error.with_field(
+      error.bad_request("must be from 0 to the drill's present minute"),
+      "from_minute",
+    )
+  }
+
+  Drill(asked.title else original.title, original.game.rewound_to(asked.from_minute))
 }
 
 data Cursor is http.Query { from: Text = "" }

@@ -381,7 +381,12 @@ fn set_up_customer(name: Str) -> Customer {
   expect order(leader, path, "Red", "close", "A").status() == 201
   Customer {
     people: [trainer, dispatcher, leader],
-    refused: [(dispatcher, "/drills/:id/breaks"), (leader, "/drills/:id/breaks")],
+    refused: [
+      (dispatcher, "/drills/:id/breaks"),
+      (leader, "/drills/:id/breaks"),
+      (dispatcher, "/drills/:id/rematch"),
+      (leader, "/drills/:id/rematch"),
+    ],
     leavers: [
       (spare, trainer.new_request("DELETE", "{path}/players/{name}_spare", "")),
       (second_session, second_session.new_request("POST", "/logout", "")),
@@ -721,8 +726,9 @@ test "the old rule ends at the first start, however often the server restarts" w
 const old_data_2 = embed "../test/old_data_2/"
 
 fn expect_no_history(drill: Frostford) {
-  reply = drill.debrief()
-  expect reply.status() == 409 and reply.text_at("error") == "no_history"
+  for reply in [drill.debrief(), drill.ask_for_rematch(`{}`)] {
+    expect reply.status() == 409 and reply.text_at("error") == "no_history"
+  }
 }
 
 test "the first version's drills have no history, even once they've played on" with scenarios {
@@ -868,5 +874,144 @@ test "every player gets a running drill's debrief, as up to date as its board" w
       expect debrief.int_at("minute") == 10 and debrief.int_at("dark_minutes") == 1200
       expect outages_of(debrief) == ["Mill 10 1000 1 10", "Farm 10 200 1 10"]
     }
+  })
+}
+
+// ## The rematch
+
+fn Frostford.board(self) -> Reply { @ann.get(@path) }
+
+fn Frostford.ask_for_rematch(self, body: Str) -> Reply { @ann.post("{@path}/rematch", body) }
+
+fn Frostford.rematch(self, body: Str) -> Frostford {
+  reply = @ask_for_rematch(body)
+  expect reply.status() == 201
+  Frostford { ann: @ann, path: "/drills/{reply.text_at("id")}" }
+}
+
+fn Frostford.rematch_from(self, minute: Int) -> Frostford {
+  @rematch(json.object().put("from_minute", minute).finish())
+}
+
+fn Frostford.shown(self) -> Text { "{@board().body} {@debrief().body}" }
+
+test "a rematch begins before the cancellations of its own minute" with scenarios {
+  with_server(() => {
+    original = with_a_canceled_repair()
+    _ = original.skip_to(60)
+
+    before = original.rematch_from(45)
+    expect is_held(before.board())
+    expect_restored(before.skip_to(100), 74, 5328)
+
+    after = original.rematch_from(46).board()
+    expect reports_of(after, "Red").last() == "45 repair School Hill: canceled"
+    expect not is_held(after)
+  })
+}
+
+test "a rematch plays on by itself, and has rematches from before it began" with scenarios {
+  with_server(() => {
+    original = Frostford([("School Hill", 30)])
+    original.order("Red", reds_four_jobs)
+    expect_restored(original.skip_to(100), 74, 5328)
+    ending = original.shown()
+
+    second = original.rematch_from(35)
+    expect second.board().int_at("dark_minutes") == 2520 and is_held(second.board())
+    expect order(second.ann, second.path, "Blue", "close", "N5").int_at("id") == 5
+    end = second.skip_to(100)
+    expect reports_of(end, "Blue") == ["64 close N5: held School Hill"]
+    expect_restored(end, 74, 5328)
+
+    third = second.rematch_from(21)
+    expect third.board().text_at("sections.2.name") == "School Hill"
+    expect third.board().text_at("sections.2.finding") == "unknown"
+    expect third.debrief().json_at("breaks") == "[]"
+
+    expect second.ann.delete(second.path).status() == 204
+    expect original.shown() == ending and original.rematch_from(74).shown() == ending
+  })
+}
+
+test "a rematch's body is refused with the field at fault" with scenarios {
+  with_server(() => {
+    original = Frostford([("School Hill", 30)])
+    original.order("Red", reds_four_jobs)
+    _ = original.skip_to(100)
+    for (field, values) in [
+      ("from_minute", `75 -1 1.5 "3" null true 99999999999999999999`),
+      ("title", `"" null 7 "` + "x".repeat(101) + `"`),
+    ] {
+      for value in values.words() {
+        reply = original.ask_for_rematch("\{{json.quote(field)}:{value}}")
+        expect reply.status() == 400 and reply.text_at("field") == field
+      }
+    }
+
+    expect original.ann.get("/drills").int_at("drills.size") == 1
+  })
+}
+
+test "a rematch has the same random breaks, and outlives the original" with scenarios {
+  with_server(() => {
+    ann = sign_up("ann")
+    id = ann.post("/drills", frostford_json.utf8_lossy()).text_at("id")
+    original = Frostford { ann, path: "/drills/{id}" }
+    (untouched, storm) = (original.shown(), ann.get("{original.path}/breaks"))
+    expect storm.int_at("breaks.size") == 3
+
+    // With these open, every section is isolated.
+    broken = storm.text_at("breaks.0.section")
+    original.order("Red", ["open N1", "open S1", "patrol {broken}", "repair {broken}"])
+    _ = original.skip_to(300)
+    expect ann.get("{original.path}/breaks").int_at("breaks.size") == 2
+
+    again = original.rematch(`{}`)
+    expect again.shown() == untouched and ann.get("{again.path}/breaks").body == storm.body
+
+    expect ann.delete(original.path).status() == 204
+    power_loss()
+    start([])
+    expect again.shown() == untouched and ann.get("{again.path}/breaks").body == storm.body
+    expect again.rematch(`{}`).shown() == untouched
+  })
+}
+
+test "a running drill's rematch is paused, and may begin at a minute that was never saved"
+    with scenarios {
+  with_server(() => {
+    original = Frostford([("School Hill", 30)])
+    original.order("Red", reds_four_jobs)
+    expect original.ann.put("{original.path}/clock", `{"seconds_per_minute":60}`).status() == 204
+    wait(35m + 30s)
+    expect original.ask_for_rematch(`{"from_minute":36}`).status() == 400
+    again = original.rematch_from(35)
+    expect again.debrief().body == original.debrief().body
+
+    wait(1h)
+    expect again.board().int_at("minute") == 35 and not again.board().contains("seconds_per_minute")
+    expect_restored(original.board(), 74, 5328)
+    expect original.ask_for_rematch(`{"from_minute":75}`).status() == 400
+  })
+}
+
+test "a rematch counts toward the trainer's 100 drills" with scenarios {
+  with_server(() => {
+    original = Frostford([("School Hill", 30)])
+    for _ in 1..100 { _ = original.rematch(`{}`) }
+    expect original.ask_for_rematch(`{}`).status() == 409
+  })
+}
+
+test "a repeated request gets the same rematch, even once the original is gone" with scenarios {
+  with_server(() => {
+    Frostford { ann, path } = Frostford([("School Hill", 30)])
+    keyed = ann.with_header("idempotency-key", "once")
+    first = keyed.post("{path}/rematch", `{}`)
+    expect ann.delete(path).status() == 204
+    expect keyed.post("{path}/rematch", `{}`).text_at("id") == first.text_at("id")
+    expect ann.post("{path}/rematch", `{}`).status() == 404
+    expect ann.get("/drills").int_at("drills.size") == 1
   })
 }
