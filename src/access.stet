@@ -81,6 +81,27 @@ pub fn State.add_drill(edit self, edit tx: Tx, take drill: Drill) -> Text {
   id
 }
 
+// Saves a rematch of the drill `original`, whose trainer is the caller, and returns its id.
+pub fn State.add_rematch(
+  edit self,
+  edit tx: Tx,
+  original: Str,
+  take drill: Drill,
+  keeps_players: Bool,
+) -> Text {
+  claim if succeeds { (old self).allows(old tx.user_id, original, :supervise) }
+
+  @permit(tx.user_id, original, :supervise)
+  id = @add_drill(edit tx, drill)
+  if keeps_players {
+    for ((_, member), seat) in @seats.all().under(original).to_list() {
+      if member != tx.user_id { @seats.insert((id, member), seat) }
+    }
+  }
+
+  id
+}
+
 // Brings the drill up to the present first, so that no order takes effect in the past.
 pub inline fn State.change_drill<R: Owned, E>(
   edit self,

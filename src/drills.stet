@@ -28,7 +28,7 @@ fn create(caller: SignedIn<Text>, request: Request, scenario: Scenario) -> Respo
   })
 }
 
-data Rematch { from_minute: Int = 0, title: Title? = none }
+data Rematch { from_minute: Int = 0, title: Title? = none, keep_players: Bool = false }
 Rematch is Json { null_is_none = false }
 
 // The original is replayed before the write, so that other drills' writes don't wait for that.
@@ -40,7 +40,7 @@ fn rematch(caller: SignedIn<Text>, request: Request, id: Str, asked: Rematch) ->
   }
 
   database.write(request, caller, (state, tx) => {
-    Created(DrillId { id: state.add_drill(edit tx, drill) }).respond()
+    Created(DrillId { id: state.add_rematch(edit tx, id, drill, asked.keep_players) }).respond()
   })
 }
 

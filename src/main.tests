@@ -1015,3 +1015,50 @@ test "a repeated request gets the same rematch, even once the original is gone" 
     expect ann.get("/drills").int_at("drills.size") == 1
   })
 }
+
+test "a rematch seats only its trainer, unless it keeps the players" with scenarios {
+  with_server(() => {
+    original = Frostford([("School Hill", 30)])
+    (ann, bo, cy) = (original.ann, sign_up("bo"), sign_up("cy"))
+    expect ann.put("{original.path}/players/bo", as_red_leader).status() == 204
+    expect [bo, cy].map(it => it.get("{original.path}/debrief").status()) == [200, 404]
+    expect [bo, cy].map(it => it.post("{original.path}/rematch", `{}`).status()) == [403, 404]
+
+    alone = original.rematch(`{}`)
+    expect bo.get(alone.path).status() == 404 and bo.get("{alone.path}/debrief").status() == 404
+    expect ann.put("{alone.path}/players/cy", as_dispatcher).status() == 204
+    expect cy.get(original.path).status() == 404
+
+    second = original.rematch(`{"keep_players": true, "title": "Second try"}`)
+    expect bo.get("/drills").text_at("drills.0.title") == "Second try"
+    players = ann.get("{original.path}/players").body
+    expect bo.get("{second.path}/players").body == players
+    expect order(bo, second.path, "Red", "open", "N5").status() == 201
+    expect order(bo, second.path, "Blue", "open", "N5").status() == 403
+
+    expect bo.delete("{second.path}/players/bo").status() == 204
+    expect bo.get(second.path).status() == 404 and bo.get("{original.path}/players").body == players
+  })
+}
+
+test "rematches are whole or refused while the original is played and deleted" with scenarios {
+  with_server(() => {
+    Team { path, trainer, dispatcher, leader } = new_team()
+    expect order(dispatcher, path, "Red", "patrol", "Farm").status() == 201
+    expect trainer.post("{path}/skip", `{"minutes":20}`).status() == 204
+    board = leader.get(path).body
+    replies = simulate(only: [], () => tasks.map_index(5, i => match i {
+      0 | 1 => trainer.post("{path}/rematch", `{"from_minute":20,"keep_players":true}`)
+      2 => order(leader, path, "Red", "open", "B")
+      3 => trainer.post("{path}/skip", `{"minutes":5}`)
+      else => trainer.delete(path)
+    }))
+
+    made = replies[..2].filter(reply => reply.status() != 404)
+    for reply in made {
+      expect leader.get("/drills/{reply.text_at("id")}").body == board
+    }
+
+    expect dispatcher.get("/drills").int_at("drills.size") == made.size
+  })
+}

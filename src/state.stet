@@ -75,14 +75,15 @@ pub State is saved_state.Stored {
     by_players = drills.all_changes(before.drills, (id, was, now) => {
       is_upgrade =
         tx.user_id == "" and was?.has_old_minutes == true and now?.has_old_minutes == false
-      was is none or is_upgrade or before.seats.has((id, tx.user_id))
+      is_founding = was is none and seats.has((id, tx.user_id))
+      is_founding or is_upgrade or before.seats.has((id, tx.user_id))
     })
 
     tx.guard_rule("only the people in a drill can change it", by_players)
 
     by_trainer = seats.all_changes(before.seats, ((id, member), _, seat) => {
       is_leaving = member == tx.user_id and seat is none
-      is_founding = member == tx.user_id and not before.drills.has(id)
+      is_founding = not before.drills.has(id) and seats.get((id, tx.user_id))?.role == :trainer
       is_leaving or is_founding or before.seats.get((id, tx.user_id))?.role == :trainer
     })
 

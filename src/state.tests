@@ -68,6 +68,24 @@ test "only the trainer chooses the players" {
   expect not is_allowed("cy", state => seat(edit state, "storm", "cy", :dispatcher))
 }
 
+test "a new drill is made by its own trainer, who may seat others in it at once" {
+  (member, anns_role, may) = each(
+    ("ann", Role.trainer, true),
+    ("ann", Role.dispatcher, false),
+    ("bo", Role.trainer, false),
+    ("cy", Role.trainer, false),
+    ("", Role.trainer, false),
+  )
+
+  expect may == is_allowed(member, state => {
+    state.drills.insert("rematch", drill_at(0))
+    seat(edit state, "rematch", "ann", anns_role)
+    seat(edit state, "rematch", "bo", :dispatcher)
+  })
+
+  expect not is_allowed(member, state => state.drills.insert("rematch", drill_at(0)))
+}
+
 test "only the trainer runs the clock or deletes the drill" {
   var running = drill_at(5)
   running.set_pace(60, Moment.epoch())
