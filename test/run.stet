@@ -14,6 +14,8 @@ data JobId is Json { id: Int }
 data Report { outcome: Text }
 data Section { finding: Text, held_by: Text? }
 data Board is Json { dark_minutes: Int, sections: List<Section>, reports: List<Report> }
+data SectionDebrief { dark_minutes: Int }
+data Debrief is Json { minute: Int, dark_minutes: Int, sections: List<SectionDebrief> }
 
 // One long line with every section broken, which makes closing its breaker as costly as can be.
 fn largest_town() -> Scenario {
@@ -107,6 +109,28 @@ fn play_a_busy_day(api: web.Client, take town: Scenario, work: Work) {
   sections = api.get_json<Board>("/drills/{id}").sections
   if work is :repairs and sections[199].finding != "repaired" { panic("nothing was repaired") }
   if work is :closes_during_a_repair and sections[199].held_by is none { panic("nothing is held") }
+
+  // A second day finishes the jobs.
+  _ = api.post("/drills/{id}/skip", :json(`{"minutes":1440}`))
+  check_debrief_and_rematch(api, id)
+}
+
+// A rematch from the present minute replays every job, and shows just what the original does.
+fn check_debrief_and_rematch(api: web.Client, id: Str) {
+  debrief = api.get_json<Debrief>("/drills/{id}/debrief")
+  if debrief.sections.sum(section => section.dark_minutes) != debrief.dark_minutes {
+    panic("the sections don't add up")
+  }
+
+  body = json.object().put("from_minute", debrief.minute).finish()
+  rematch = api.post_json<DrillId>("/drills/{id}/rematch", body).id
+  if shown(api, rematch) != shown(api, id) { panic("the rematch differs") }
+}
+
+fn shown(api: web.Client, id: Str) -> List<Text> {
+  board = api.get_json<json.RawJson>("/drills/{id}")
+  debrief = api.get_json<json.RawJson>("/drills/{id}/debrief")
+  [board.text(), debrief.text()]
 }
 
 // Starts the server, and waits until it says that it's ready.
@@ -138,6 +162,7 @@ fn main() {
   board = api.get_json<Board>("/drills/{id}")
   if board.dark_minutes != 1440 * 2_000_000 { panic("the total is wrong") }
   if board.reports.count(report => report.outcome == "blew_fuse") != 2000 { panic("a job is lost") }
+  check_debrief_and_rematch(api, id)
 
   for shape in Shape.all {
     for broken in [100, 199] {
