@@ -12,7 +12,9 @@ import ./turns
 
 pub fn add_routes(edit router: http.Router<Text>) {
   router.with(http.Options { max_body: 1 << 20 }, group => group.write("POST /drills", create))
-  router.write("POST /drills/:id/rematch", rematch)
+
+  // This may play the largest drill twice, up to the present and then again from the storm.
+  router.with(http.Options { cpu: 5s }, group => group.write("POST /drills/:id/rematch", rematch))
   router.read("GET /drills", list)
   router.read("GET /drills/:id", show)
   router.read("GET /drills/:id/debrief", show_debrief)
