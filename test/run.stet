@@ -51,7 +51,7 @@ fn largest_town() -> Scenario {
 }
 
 // The sections are in one long line, or all hang from the first.
-type Shape = line | star
+pub type Shape = line | star
 
 // The last `broken` sections have a break and a fuse, so the others can have power.
 fn damaged_town(shape: Shape, broken: Size) -> Scenario {
@@ -134,7 +134,7 @@ fn shown(api: web.Client, id: Str) -> List<Text> {
 }
 
 // Starts the server, and waits until it says that it's ready.
-fn start() -> exec.Child {
+pub fn start() -> exec.Child {
   program = settings.program("PROGRAM") else panic("PROGRAM isn't set")
   options = exec.Start { output: :pipe, error: :inherit, overrides: exec.any_environment() }
   :started(server) = exec.start(program, options) else panic("the server didn't start")
@@ -142,12 +142,30 @@ fn start() -> exec.Child {
   server
 }
 
-fn main() {
+pub fn stop(server: exec.Child) {
+  if exec.stop(server, :term, 10s) is not :exited(0) { panic("the server didn't stop cleanly") }
+}
+
+pub fn join() -> web.Client {
   url = settings.url("URL") else panic("URL isn't set")
-  var api = web.Client { site: web.site(url) }, server = start()
+  var api = web.Client { site: web.site(url) }
   token = api.post_json<Joined>("/join", `{"name":"ann","password":"a long password"}`).token
   api.auth = web.bearer_from_secret(copy token, url)
+  api
+}
 
+pub fn play_busy_days(api: web.Client, shape: Shape) {
+  for broken in [100, 199] {
+    for work in [Work.outages, Work.blown_fuses, Work.repairs] {
+      Log.line("a {shape} with {broken} breaks, and a day of {work}")
+      play_a_busy_day(api, damaged_town(shape, broken), work)
+    }
+  }
+}
+
+fn main() {
+  var server = start()
+  api = join()
   id = api.post_json<DrillId>("/drills", json.encode(largest_town())).id
   for i in 0..2000 {
     job = NewJob { crew: "crew {i % 20}", task: "close", target: "switch 0" }
@@ -164,18 +182,10 @@ fn main() {
   if board.reports.count(report => report.outcome == "blew_fuse") != 2000 { panic("a job is lost") }
   check_debrief_and_rematch(api, id)
 
-  for shape in Shape.all {
-    for broken in [100, 199] {
-      for work in [Work.outages, Work.blown_fuses, Work.repairs] {
-        Log.line("a {shape} with {broken} breaks, and a day of {work}")
-        play_a_busy_day(api, damaged_town(shape, broken), work)
-      }
-    }
-  }
+  play_busy_days(api, :line)
 
   // Checking a hold costs the same in a town of any shape.
   Log.line("a day of closes during a repair")
   play_a_busy_day(api, damaged_town(:line, 100), :closes_during_a_repair)
-
-  if exec.stop(server, :term, 10s) is not :exited(0) { panic("the server didn't stop cleanly") }
+  stop(server)
 }
