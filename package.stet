@@ -7,7 +7,7 @@ limits src/main.stet
   // `including` lets an operator link a subfolder to another disk, which they name in MORE_DATA.
   may edit ($DATA or data) including $MORE_DATA
   // A grid holds the hidden breaks, so a route may only ask it what the board or the debrief shows.
-  only src/game may use src/grid.stet except src/grid.Grid.new, src/grid.Grid.finding, src/grid.Grid.found_break, src/grid.Grid.is_restored, src/grid.Grid.unrepaired_breaks, src/grid.Grid.count_nearby_breaks, src/grid.Grid.close
+  only src/game may use src/grid.stet except src/grid.Grid.new, src/grid.Grid.finding, src/grid.Grid.found_breaks, src/grid.Grid.is_restored, src/grid.Grid.unrepaired_breaks, src/grid.Grid.count_nearby_breaks, src/grid.Grid.close
   only src/game, src/secrecy may use src/grid.Grid.close
   // These two give away breaks that no patrol has found.
   only src/trainer may use src/grid.Grid.unrepaired_breaks

@@ -91,10 +91,18 @@ pub fn State.add_rematch(
 ) -> Text {
   claim if succeeds { (old self).allows(old tx.user_id, original, :supervise) }
 
+  // The id is new, and no other drill's seats change.
+  claim if succeeds {
+    not (old @drills).has(result)
+      and every key: (Text, Text) { key.0 == result or @seats.row(key) == (old @seats).row(key) }
+  }
+
   @permit(tx.user_id, original, :supervise)
   id = @add_drill(edit tx, drill)
   if keeps_players {
     for ((_, member), seat) in @seats.all().under(original).to_list() {
+      invariant every key: (Text, Text) { key.0 == id or @seats.row(key) == (old @seats).row(key) }
+
       if member != tx.user_id { @seats.insert((id, member), seat) }
     }
   }

@@ -1,10 +1,11 @@
 // Where a drill's total came from. Like the board, it's the same for every role, and has nothing
 // that's still hidden.
 import json { Json }
-import ./crew { Task }
-import ./game { CrewId, Game, Outcome, Report }
+import ./crew { Crew, Task }
+import ./game { Game, Outcome, Report }
+import ./grid { Break }
 import ./history { CurvePoint, History, Outages, Timesheet }
-import ./network { Name, Place, PlaceId }
+import ./network { Name, Network, Place }
 
 pub data Debrief {
   minute: Int,
@@ -20,6 +21,28 @@ pub Debrief is Json
 
 // Returns none for a game that was begun before games kept a history.
 pub fn debrief_of(game: Game) -> Debrief? {
+  claim (result is none) == (game.history is none)
+  claim if result is some(debrief) {
+    debrief.minute == game.minute
+      and debrief.dark_minutes == game.dark_minutes
+      and debrief.is_restored == game.grid.is_restored()
+  }
+
+  // Nothing is left out of the sections or the crews' minutes, and nothing is counted twice.
+  claim if result is some(debrief) {
+    debrief.sections.sum(section => section.dark_minutes) == game.dark_minutes
+      and every crew in debrief.crews { crew.traveling + crew.working + crew.idle == game.minute }
+  }
+
+  // It lists no break on a section that hasn't been patrolled.
+  claim if result is some(debrief) {
+    every listed in debrief.breaks {
+      any id, place in game.grid.circuit.network.places {
+        place.name == listed.section and game.grid.is_patrolled(id)
+      }
+    }
+  }
+
   history = try game.history
   circuit = game.grid.circuit
   network = circuit.network
@@ -28,10 +51,9 @@ pub fn debrief_of(game: Game) -> Debrief? {
     dark_minutes: game.dark_minutes,
     is_restored: game.grid.is_restored(),
     curve: history.curve_until(game.minute, circuit.dark_customers()),
-    sections: network.sections()
-      .map(id => section_debrief(network.places[id], history.outages[id])),
-    breaks: network.sections().filter_map(id => break_debrief(game, id)),
-    crews: List.filled_by(game.crews.size, id => crew_debrief(game, id, history.timesheets[id])),
+    sections: section_debriefs(network.places, history.outages),
+    breaks: game.grid.found_breaks().map(found => break_debrief(network, game.reports, found)),
+    crews: crew_debriefs(game.crews, game.reports, history.timesheets),
   }
 }
 
@@ -43,11 +65,26 @@ pub data SectionDebrief {
   longest_outage: Int,
 }
 
+fn section_debriefs(places: [Place], outages: [Outages]) -> List<SectionDebrief> {
+  require outages.size == places.size
+  proved require every id, place in places { outages[id].fits(place) }
+  claim result.sum(it => it.dark_minutes) == outages.sum(it => it.dark_minutes)
+
+  var sections = List<SectionDebrief>()
+  for id, place in places {
+    invariant sections.sum(it => it.dark_minutes) == outages[..id].sum(it => it.dark_minutes)
+
+    if not place.is_source { sections.push(section_debrief(place, outages[id])) }
+  }
+
+  sections
+}
+
 fn section_debrief(section: Place, outages: Outages) -> SectionDebrief {
   SectionDebrief {
     name: section.name,
     minutes_out: outages.minutes,
-    dark_minutes: outages.minutes * section.customers,
+    dark_minutes: outages.dark_minutes,
     outages: outages.count,
     longest_outage: outages.longest,
   }
@@ -55,14 +92,14 @@ fn section_debrief(section: Place, outages: Outages) -> SectionDebrief {
 
 pub data BreakDebrief { section: Name, repair_minutes: Int, found_at: Int, repaired_at: Int? }
 
-fn break_debrief(game: Game, id: PlaceId) -> BreakDebrief? {
-  repair_minutes = try game.grid.found_break(id)
+// The helpers here take no grid, so that a proof can see that they don't depend on a hidden break.
+fn break_debrief(network: Network, reports: [Report], found: Break) -> BreakDebrief {
   BreakDebrief {
-    section: game.grid.circuit.network.places[id].name,
-    repair_minutes,
-    found_at: first_reported(game.reports, :patrol(id), :found_break)
+    section: network.places[found.section].name,
+    repair_minutes: found.repair_minutes,
+    found_at: first_reported(reports, :patrol(found.section), :found_break)
       else panic("a patrol reports what it finds, and comes before any repair"),
-    repaired_at: first_reported(game.reports, :repair(id), :done),
+    repaired_at: first_reported(reports, :repair(found.section), :done),
   }
 }
 
@@ -79,13 +116,13 @@ pub data CrewDebrief {
   blown_closes: Int,
 }
 
-fn crew_debrief(game: Game, id: CrewId, timesheet: Timesheet) -> CrewDebrief {
-  CrewDebrief {
-    name: game.crews[id].name,
-    traveling: timesheet.traveling,
-    working: timesheet.working,
-    idle: timesheet.idle,
-    refusals: game.reports.count(report => report.crew == id and report.outcome is :refused(_)),
-    blown_closes: game.reports.count(report => report.crew == id and report.outcome is :blew_fuse),
-  }
+fn crew_debriefs(crews: [Crew], reports: [Report], timesheets: [Timesheet]) -> List<CrewDebrief> {
+  List.filled_by(crews.size, id => CrewDebrief {
+    name: crews[id].name,
+    traveling: timesheets[id].traveling,
+    working: timesheets[id].working,
+    idle: timesheets[id].idle,
+    refusals: reports.count(report => report.crew == id and report.outcome is :refused(_)),
+    blown_closes: reports.count(report => report.crew == id and report.outcome is :blew_fuse),
+  })
 }

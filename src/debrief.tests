@@ -1,5 +1,6 @@
 // Compares every field of the debrief's JSON with what the model's record of each minute says.
 import ./model { Model }
+import ./network { PlaceId }
 import ./random_game
 
 fn dark_in(model: Model, power: [Bool]) -> Int {

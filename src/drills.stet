@@ -70,7 +70,8 @@ fn list(caller: SignedIn<Text>, request: Request, cursor: Cursor) -> Listing {
   })
 }
 
-// secrecy.stet's proof covers `board_in`, so keep all of this handler's logic there.
+// secrecy.stet's proofs cover `board_in` and `debrief_in`, so keep all of these handlers' logic
+// there.
 fn show(caller: SignedIn<Text>, request: Request, id: Str) -> Board {
   now = turns.time_of_visit(id)
   database.read(request, state => board_in(state, now, caller, id))

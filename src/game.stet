@@ -57,6 +57,11 @@ pub type Game {
     }
   }
 
+  // The history accounts for the whole total, and for each minute of each crew.
+  claim if @history is some(history) {
+    history.adds_up(@grid.circuit.network, @minute, @dark_minutes)
+  }
+
   // Only the passing of time changes the total.
   claim every method except [advance_to, play_until, wait_until] {
     @minute == old @minute and @dark_minutes == old @dark_minutes
@@ -237,6 +242,7 @@ fn Game.wait_until(edit self, minute: Size) {
 // It's played again from the storm, so it knows nothing of what came later.
 pub fn Game.rewound_to(self, minute: Size) -> Game {
   require minute <= @minute
+  claim result.minute == minute or (result.minute < minute and result.is_over())
 
   history = @history else panic("only a game with a history is rewound")
   var game = Game(@grid.just_after_the_storm(), history.depots)

@@ -27,6 +27,9 @@ pub type Grid {
   // Nothing but a patrol reveals a section.
   claim every method except [patrol] { identical(@patrolled, old @patrolled) }
 
+  // What the storm did is never rewritten.
+  claim every method { identical(@storm, old @storm) }
+
   // Nothing but a repair changes the breaks.
   claim every method except [repair] { identical(@breaks, old @breaks) }
 
@@ -34,6 +37,7 @@ pub Grid is store.Row
 
 // The storm strikes.
 pub fn Grid.new(take circuit: Circuit, take breaks: List<Break>) -> Grid {
+  claim result.breaks == old breaks and result.storm == old breaks
   claim every section: PlaceId { result.finding(section) is :unknown }
   claim every id: SwitchId {
     result.blown.has(id) == has_opened(old circuit, result.circuit, id)
@@ -45,6 +49,9 @@ pub fn Grid.new(take circuit: Circuit, take breaks: List<Break>) -> Grid {
 
 // The same storm strikes the same town again.
 pub fn Grid.just_after_the_storm(self) -> Grid {
+  claim result.breaks == @storm and result.storm == @storm
+  claim every section: PlaceId { result.finding(section) is :unknown }
+
   normal = circuit.normal(@circuit.network) catch _ { panic("the town worked before the storm") }
   Grid(normal, @storm)
 }
@@ -279,11 +286,17 @@ pub fn Grid.finding(self, section: PlaceId) -> Finding {
   if @repaired.has(section) { :repaired } else { :clear }
 }
 
-// How long the storm's break on that section takes to repair, if a patrol has found it. Unlike the
-// finding, this stays once it's repaired.
-pub fn Grid.found_break(self, section: PlaceId) -> RepairMinutes? {
+// The breaks that a patrol has found, repaired or not, in the town's order.
+pub fn Grid.found_breaks(self) -> List<Break> {
+  claim every found in result { @is_patrolled(found.section) and @storm.has(found) }
+
+  // This is in two steps so that `findings_hide_breaks` can compare the list in between.
+  @circuit.network.sections().map(section => @found_break(section)).filter_map(found => found)
+}
+
+fn Grid.found_break(self, section: PlaceId) -> Break? {
   if not @patrolled.has(section) { return none }
-  @storm.first_where(broken => broken.section == section)?.repair_minutes
+  @storm.first_where(broken => broken.section == section)
 }
 
 // Whether the two grids differ only in the breaks on sections that no patrol has visited. Players
@@ -295,6 +308,11 @@ pub spec fn Grid.looks_like(self, other: Grid) -> Bool {
     and identical(@repaired, other.repaired)
     and (@breaks.size == 0) == (other.breaks.size == 0)
     and every section in @patrolled { @break_on(section) == other.break_on(section) }
+    and every section in @patrolled { @storm_break_on(section) == other.storm_break_on(section) }
+}
+
+spec fn Grid.storm_break_on(self, section: PlaceId) -> RepairMinutes? {
+  @storm.first_where(broken => broken.section == section)?.repair_minutes
 }
 
 spec fn Grid.break_on(self, section: PlaceId) -> RepairMinutes? {
@@ -305,6 +323,13 @@ pub proof fn findings_hide_breaks(one: Grid, other: Grid) {
   about one.looks_like(other)
   claim if one.looks_like(other) {
     every section: PlaceId { one.finding(section) == other.finding(section) }
+  }
+
+  claim if one.looks_like(other) { one.found_breaks() == other.found_breaks() }
+
+  if one.looks_like(other) {
+    prove every section: PlaceId { one.found_break(section) == other.found_break(section) }
+    map_same(one.circuit.network.sections(), id => one.found_break(id), id => other.found_break(id))
   }
 }
 

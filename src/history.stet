@@ -3,7 +3,7 @@ import server/store
 import ./circuit { Circuit }
 import ./crew { Crew, Job, Stage, Task }
 import ./game { CrewId }
-import ./network { Name, Point }
+import ./network { Customers, Name, Network, Place, Point }
 
 pub type Command = order(CrewId, Task) | cancel(CrewId, Job)
 
@@ -15,7 +15,13 @@ pub data CurvePoint { minute: Size, dark_customers: Size }
 
 // A place's time without power. `present` is how long its latest outage has lasted, or 0 if it had
 // power in the last minute.
-pub data Outages { minutes: Size = 0, count: Size = 0, longest: Size = 0, present: Size = 0 }
+pub data Outages {
+  minutes: Size = 0,
+  dark_minutes: Size = 0,
+  count: Size = 0,
+  longest: Size = 0,
+  present: Size = 0,
+}
 
 // A crew's minutes, whatever came of its jobs.
 pub data Timesheet { traveling: Size = 0, working: Size = 0, idle: Size = 0 }
@@ -40,6 +46,19 @@ pub fn History.new(place_count: Size, depots: [(Name, Point)]) -> History {
   }
 }
 
+// Whether the sections' outages add up to that total, and each crew's minutes to that minute.
+pub spec fn History.adds_up(self, network: Network, minute: Int, total: Int) -> Bool {
+  @outages.size == network.places.size
+    and (every id, outages in @outages { outages.fits(network.places[id]) })
+    and @outages.sum(outages => outages.dark_minutes) == total
+    and every sheet in @timesheets { sheet.traveling + sheet.working + sheet.idle == minute }
+}
+
+// A source is never out, so a debrief loses nothing by leaving it out.
+pub spec fn Outages.fits(self, place: Place) -> Bool {
+  @dark_minutes == @minutes * place.customers and (@minutes == 0 or not place.is_source)
+}
+
 pub fn History.note(edit self, minute: Size, command: Command) {
   @commands.push(Given { minute, command })
 }
@@ -47,15 +66,42 @@ pub fn History.note(edit self, minute: Size, command: Command) {
 // Records the minutes from `from` until `to`, in which the circuit and the crews stay as they are.
 // What comes and goes within a minute never gets here, so it doesn't count.
 pub fn History.pass_minutes(edit self, circuit: Circuit, crews: [Crew], from: Size, to: Size) {
-  require from < to
-
-  extend_curve(edit @curve, from, circuit.dark_customers())
-  for place in 0..@outages.size {
-    @outages[place] = @outages[place].after(to - from, circuit.is_dark(place))
+  require from < to, crews.size == @timesheets.size
+  claim every total: Int {
+    if (old self).adds_up(circuit.network, from, total) {
+      @adds_up(circuit.network, to, total + (to - from) * circuit.customers_without_power())
+    }
   }
 
+  extend_curve(edit @curve, from, circuit.dark_customers())
+  add_outages(edit @outages, circuit, to - from)
   for id, crew in crews {
     @timesheets[id] = @timesheets[id].after(to - from, crew.current?.stage)
+  }
+}
+
+fn add_outages(edit outages: [Outages], circuit: Circuit, minutes: Size) {
+  require outages.size == circuit.network.places.size
+  claim outages.sum(it => it.dark_minutes)
+    == (old outages).sum(it => it.dark_minutes) + minutes * circuit.customers_without_power()
+  claim every id, place in circuit.network.places {
+    if (old outages)[id].fits(place) { outages[id].fits(place) }
+  }
+
+  for id, place in circuit.network.places {
+    invariant outages.sum(it => it.dark_minutes)
+      == (old outages).sum(it => it.dark_minutes)
+        + minutes * range_list(0, id).sum(done => if circuit.is_dark(done) {
+          circuit.network.places[done].customers
+        } else {
+          0
+        })
+
+    if circuit.is_dark(id) {
+      outages[id].go_on(minutes, place.customers)
+    } else {
+      outages[id].present = 0
+    }
   }
 }
 
@@ -72,16 +118,12 @@ fn extend_curve(edit curve: List<CurvePoint>, minute: Size, dark_customers: Size
   }
 }
 
-fn Outages.after(self, minutes: Size, is_dark: Bool) -> Outages {
-  if not is_dark { return Outages { ..self, present: 0 } }
-
-  present = @present + minutes
-  Outages {
-    minutes: @minutes + minutes,
-    count: if @present == 0 { @count + 1 } else { @count },
-    longest: max(@longest, present),
-    present,
-  }
+fn Outages.go_on(edit self, minutes: Size, customers: Customers) {
+  if @present == 0 { @count += 1 }
+  @present += minutes
+  @longest = max(@longest, @present)
+  @minutes += minutes
+  @dark_minutes += minutes * customers
 }
 
 fn Timesheet.after(self, minutes: Size, stage: Stage?) -> Timesheet {

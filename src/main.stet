@@ -35,6 +35,7 @@ claim before Game.cancel(_, id) inside orders.cancel_in {
 claim before Drill.skip inside trainer.skip { is_supervising() }
 claim before Drill.set_pace inside trainer.run_clock, trainer.pause { is_supervising() }
 claim before Grid.unrepaired_breaks inside trainer.show_breaks { is_supervising() }
+claim before Game.rewound_to inside drills.rematch_in { is_supervising() }
 
 spec fn is_supervising() -> Bool { State.permit(action: :supervise) returned _ }
 

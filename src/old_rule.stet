@@ -17,6 +17,10 @@ pub type SavedGame {
     if crew.held_section() is some(section) { @grid.circuit.is_dark(section) }
   }
 
+  claim if @history is some(history) {
+    history.adds_up(@grid.circuit.network, @minute, @dark_minutes)
+  }
+
 pub SavedGame is store.Row
 
 // A reader can't test a Game's claim about every path, so each is read back by way of `upgraded`,

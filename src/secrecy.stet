@@ -30,6 +30,22 @@ pub fn board_hides_breaks(
   proof_only(identical(answer, other_answer))
 }
 
+// So does a request for the debrief.
+pub fn debrief_hides_breaks(
+  one: State,
+  other: State,
+  now: Moment,
+  caller: SignedIn<Text>,
+  id: Str,
+) -> ProofOnly<Bool> fails nothing {
+  proved require one.looks_like(other, id, now)
+  claim result
+
+  answer = answer_to(() => drills.debrief_in(one, now, caller, id))
+  other_answer = answer_to(() => drills.debrief_in(other, now, caller, id))
+  proof_only(identical(answer, other_answer))
+}
+
 // An order gets the same id, or the same refusal.
 pub fn order_hides_breaks(
   edit one: State,

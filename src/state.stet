@@ -83,12 +83,18 @@ pub State is saved_state.Stored {
 
     by_trainer = seats.all_changes(before.seats, ((id, member), _, seat) => {
       is_leaving = member == tx.user_id and seat is none
-      is_founding = not before.drills.has(id) and seats.get((id, tx.user_id))?.role == :trainer
+      is_founding = not before.drills.has(id)
       is_leaving or is_founding or before.seats.get((id, tx.user_id))?.role == :trainer
     })
 
     kept_by_trainer = tx.keeps_rule("only the trainer chooses the players", by_trainer)
     proved require kept_by_trainer
+
+    founded_by_trainer = seats.all_changes(before.seats, ((id, _), _, _) => {
+      before.drills.has(id) or seats.get((id, tx.user_id))?.role == :trainer
+    })
+
+    tx.guard_rule("only its trainer seats people in a new drill", founded_by_trainer)
 
     run_by_trainer = drills.all_changes(before.drills, (id, was, now) => {
       if before.seats.get((id, tx.user_id))?.role == :trainer { return true }

@@ -84,6 +84,7 @@ test "a new drill is made by its own trainer, who may seat others in it at once"
   })
 
   expect not is_allowed(member, state => state.drills.insert("rematch", drill_at(0)))
+  expect not is_allowed(member, state => seat(edit state, "rematch", "bo", :dispatcher))
 }
 
 test "only the trainer runs the clock or deletes the drill" {
