@@ -315,7 +315,7 @@ test "no write takes back what a visit has shown" with scenarios {
     ("DELETE", "/jobs/2", ""),
   )
 
-  watched = each("", "/breaks")
+  watched = each("", "/breaks", "/debrief")
   with_server(() => {
     Team { path, trainer, .. } = new_team()
     for task in ["patrol", "repair"] {
@@ -342,6 +342,9 @@ test "no write takes back what a visit has shown" with scenarios {
     for i in 1..visits.size {
       if watched == "/breaks" {
         expect visits[i].int_at("breaks.size") <= visits[i - 1].int_at("breaks.size")
+      } else if watched == "/debrief" {
+        expect visits[i].int_at("minute") >= visits[i - 1].int_at("minute")
+        expect visits[i].contains("repaired_at") or not visits[i - 1].contains("repaired_at")
       } else {
         expect_board_goes_on(visits[i - 1], visits[i])
       }
