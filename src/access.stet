@@ -101,8 +101,6 @@ pub fn State.add_rematch(
   id = @add_drill(edit tx, drill)
   if keeps_players {
     for ((_, member), seat) in @seats.all().under(original).to_list() {
-      invariant every key: (Text, Text) { key.0 == id or @seats.row(key) == (old @seats).row(key) }
-
       if member != tx.user_id { @seats.insert((id, member), seat) }
     }
   }

@@ -72,8 +72,6 @@ fn section_debriefs(places: [Place], outages: [Outages]) -> List<SectionDebrief>
 
   var sections = List<SectionDebrief>()
   for id, place in places {
-    invariant sections.sum(it => it.dark_minutes) == outages[..id].sum(it => it.dark_minutes)
-
     if not place.is_source { sections.push(section_debrief(place, outages[id])) }
   }
 

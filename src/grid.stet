@@ -329,7 +329,6 @@ pub proof fn findings_hide_breaks(one: Grid, other: Grid) {
 
   if one.looks_like(other) {
     prove every section: PlaceId { one.found_break(section) == other.found_break(section) }
-    map_same(one.circuit.network.sections(), id => one.found_break(id), id => other.found_break(id))
   }
 }
 
