@@ -44,7 +44,7 @@ None.
   when it's already on site. A repair that's refused on arrival adds no `working` time.
 - A rematch is refused for the caller's seat first, then for `no_history`, and then for a
   `from_minute` that's out of range. A body that can't be read gets 400 before all of those, as on
-  the other routes, and so does one with a null.
+  the other routes, and so does one that's empty or has a null.
 - A rematch from the minute at which a drill ended is already over.
 - A player's jobs stay queued after they leave. Jobs that are left when the drill ends are never done.
 - The board keeps only each section's latest call, which says what was true at that minute.

@@ -22,6 +22,10 @@ total. If a repair was under way behind only a blown switch, that drill's blown 
 rule, and saves it, so it needs a disk that it can write to. The old version can't open the data
 afterwards, so take a backup first.
 
+**Upgrading from before the debrief.** Drills from either earlier version open and play on, but they
+kept no history. They never get a debrief or a rematch, and both routes answer them with 409
+`no_history`. Take a backup first here too, since an earlier version can't open what this one saves.
+
 ## A first drill
 
 A trainer may play every role, so one account is enough to try it.
@@ -42,6 +46,49 @@ To bring in a crew leader:
 
     curl -s $URL/join --json '{"name": "bo", "password": "another long password"}'
     ann -X PUT $DRILL/players/bo --json '{"role": "crew_leader", "crews": ["Red"]}'
+
+## A debrief and a rematch
+
+Say that School Hill had Frostford's only break, and Red patrolled it, opened N5, repaired it and
+closed N5. Anyone in the drill can ask where the total came from, at any minute:
+
+    ann $DRILL/debrief
+
+    {"minute": 74, "dark_minutes": 5328, "is_restored": true,
+     "curve": [{"minute": 0, "dark_customers": 72}, {"minute": 74, "dark_customers": 0}],
+     "sections": [...,
+       {"name": "School Hill", "minutes_out": 74, "dark_minutes": 4440, "outages": 1, "longest_outage": 74},
+       {"name": "Quarry Road", "minutes_out": 74, "dark_minutes": 888, "outages": 1, "longest_outage": 74},
+       ...],
+     "breaks": [{"section": "School Hill", "repair_minutes": 30, "found_at": 22, "repaired_at": 65}],
+     "crews": [
+       {"name": "Red", "traveling": 24, "working": 50, "idle": 0, "refusals": 0, "blown_closes": 0},
+       {"name": "Blue", "traveling": 0, "working": 0, "idle": 74, "refusals": 0, "blown_closes": 0}]}
+
+- `curve` has minute 0, and each later minute whose count differs from the one before, once every crew
+  that's due has acted.
+- `sections` has them all, even those without customers. An outage counts once it has lasted a minute,
+  and power that comes and goes within a minute doesn't end it.
+- `breaks` has only those that a patrol has found, even for the trainer. `found_at` is the first such
+  patrol, and `repaired_at` is left out until the repair ends.
+- A crew's time on a job counts even if the job is canceled, refused or still under way. `refusals` and
+  `blown_closes` count its reports of `refused` and `blew_fuse`.
+
+The trainer can set the same storm again, or go back to a decision, whether the drill is paused,
+running or over. Each of these returns the `id` of a new, paused drill:
+
+    ann $DRILL/rematch --json '{}'
+    ann $DRILL/rematch --json '{"from_minute": 35, "title": "Second try", "keep_players": true}'
+
+| Field | Default | What it means |
+|-|-|-|
+| `from_minute` | 0 | The rematch is the original as it stood in that minute, once the crews that were due had acted, and before that minute's orders and cancellations. It goes up to the drill's present minute |
+| `title` | the original's | |
+| `keep_players` | false | Seats everyone who's now in the original, in the same role. Otherwise there's only the trainer |
+
+A rematch has the same breaks and repair times, random ones too, and its job numbers go on from that
+minute. It's an ordinary drill, which counts toward the trainer's 100 and outlives the original. It can
+have rematches of its own, even from before the minute at which it began.
 
 ## The game
 
@@ -96,6 +143,8 @@ blows a fuse, perhaps a neighbor's.
 | `POST /drills` | a member | Sets up a paused drill, with the caller as its trainer |
 | `GET /drills` | a member | Lists their drills. Pass a reply's `next` as `?from=` for more |
 | `GET /drills/:id` | a player | The board: who has power, loads, findings, calls, crews, reports and the total |
+| `GET /drills/:id/debrief` | a player | Where the total came from: the curve, and each section, found break and crew |
+| `POST /drills/:id/rematch` | the trainer | Sets up a paused drill from any minute of this one, and returns its `id` |
 | `GET /drills/:id/players` | a player | Lists the people and their roles |
 | `PUT /drills/:id/players/:name` | the trainer | Seats a member, with the `role` `dispatcher`, or `crew_leader` and their `crews` |
 | `DELETE /drills/:id/players/:name` | the trainer, or that player | Removes them |
@@ -130,8 +179,8 @@ named, and which reason any other refused close gives, are only tested, against 
 
 **Old drills.** Proved: converting a saved game keeps its minute, total, crews and power, leaves each
 held section isolated, and changes no switch unless one wasn't. Only tested: that the old files are
-read, on a folder that the old version wrote, and that a running drill's last minutes are played as
-that version would have, against the model.
+read, on a folder from each earlier version, and that a running drill's last minutes are played as the
+first version would have, against the model.
 
 **The total.** Proved: however far a drill is advanced, each minute adds exactly the customers who
 are dark in it, and no order or cancellation adds or removes any. Catching up brings a running drill
@@ -143,30 +192,44 @@ one long one does.
 **Hidden breaks.** Proved: a section's finding is "unknown" until a crew has finished a patrol of
 that very section.
 
-Take two drills that differ only in breaks on unpatrolled sections, both when they were last saved
-and now, and that both still have a break. It's proved that a visit, an order or a cancellation gets
-the same reply or refusal in both, and so does the check on site of a repair or a close. Calls and
-blown fuses are the game's clues, so the proof stops where those differ. That they tell no more than
-"The game" says is only tested, against the model. The other routes, and what an order leaves behind
-for later replies, are only tested, on two servers that differ in one break. Nothing checks how long
-a reply takes.
+Take two drills that differ only in breaks on unpatrolled sections, both when they were last saved and
+now, and that both still have a break. It's proved that a visit, a debrief, an order or a cancellation
+gets the same reply or refusal in both, and so does the check on site of a repair or a close. Calls
+and blown fuses are the game's clues, so the proof stops where those differ. That they tell no more
+than "The game" says is only tested, against the model. The other routes, and what an order leaves
+behind for later replies, are only tested, on two servers that differ in one break. Nothing checks how
+long a reply takes.
 
 **The board.** Proved: it shows the game's own minute, total and dark customers, each section's
 power and finding, each load and capacity, and each switch's position. Its calls, crews, holds and
 reports, and the JSON itself, are only tested, field by field against the model.
 
+**The debrief.** Proved: it has the game's own minute and total, its sections' `dark_minutes` add up to
+exactly that total, and each crew's three times add up to the minute. It lists no break on a section
+that hasn't been patrolled. The curve, each section's share and outages, how a crew's time is split,
+its counts, that every found break is listed with the right minutes, and the JSON itself, are only
+tested, field by field against the model.
+
+**The rematch.** Proved: it stands at the minute that its replay was given, unless the town was
+restored sooner, and making one changes no other drill's seats. It's an ordinary drill, so all that's
+proved above holds for it. Only tested, on random games: that it has the same breaks, that it shows
+just what the original did in that minute, and so nothing that was found later, and that the same
+orders and cancellations then give the same ending. That it leaves the original's game alone, and whom
+it seats, are only tested too.
+
 **Roles.** Proved:
 - Each role is permitted just what the tables above say of looking, ordering jobs and running a drill.
   The permission check answers 404 to someone who isn't in the drill, and 403 to the wrong role.
-- No route orders or cancels a job, skips, sets the pace or lists the hidden breaks until it has
-  been given that permission, for that crew and task. That it asked about the right caller and drill
-  is only tested, and so is that an outsider learns nothing of a drill.
-- No route lets anyone but the trainer change a drill's players, except by leaving.
+- No route orders or cancels a job, skips, sets the pace, lists the hidden breaks or replays a drill
+  for a rematch until it has been given that permission, for that crew and task. That it asked about
+  the right caller and drill is only tested, and so is that an outsider learns nothing of a drill.
+- No route lets anyone but the trainer change an existing drill's players, except by leaving.
 
-**Checked at every save,** and not proved: only a drill's own people change it, apart from the
-upgrade of an old running one; only its trainer runs its clock or deletes it; its minute and total never
-go down; and the limits on drills and people.
+**Checked at every save,** and not proved: only a drill's own people change it, apart from the upgrade
+of an old running one; only its trainer runs its clock, deletes it or seats people in it as it's made;
+its minute and total never go down; and the limits on drills and people.
 
 **Also only tested:** travel and work times, against the model; the checks on a trainer's town;
 requests that arrive together, including that no write takes back what a visit has shown; that a
-busy day of the largest drill plays in one request; and surviving a crash.
+busy day of the largest drill plays in one request, and has its debrief and rematch; and surviving a
+crash.
