@@ -9,7 +9,8 @@ None.
 2. That stays true for as long as my crew holds the section, whatever anyone closes.
 3. A switch won't close if it would overload a line, so no line ever carries more than it can.
 4. Each dark customer adds exactly one to the total per minute, however often anyone looks.
-5. Players aren't told where a break is until a patrol has found it, even by a refusal.
+5. Players aren't told where a break is until a patrol has found it, even by a refusal or by the time
+   that's shown for a job.
 6. Only the people in a drill can see it, and each can only do their own role's part.
 7. Only the people in a drill change it, with one exception. A drill that was left running while a
    blown switch counted as isolation is played by that old rule until the upgrade, downtime included.
@@ -20,6 +21,8 @@ None.
 10. The debrief's sections add up to exactly the drill's total.
 11. Neither a debrief nor a rematch's board tells of a break that no patrol has found by that drill's
     own minute.
+12. A job ends at just the `ends_at` that was shown for it, unless the drill ends first, or it or a job
+    ahead of it is canceled, refused or dropped.
 
 ## Other rules
 - Only the trainer makes minutes pass. A drill starts paused, and can run or be skipped ahead.
@@ -40,6 +43,9 @@ None.
 - A close is refused for the load that it would pick up, even if a break would have blown a fuse.
 - Canceling a job loses its progress. A crew that was on the road starts again from where it last
   stopped, and goes on with the rest of its queue.
+- A repair of a section that's still `unknown` has no `ends_at`, even for the trainer, and even if a
+  patrol of it comes first. A time would give its break away (rule 5).
+- A repair of a `broken` section counts in full, even if another repair of it will end first.
 - A crew is `traveling` from the minute that it sets out, including the minute that this takes even
   when it's already on site. A repair that's refused on arrival adds no `working` time.
 - A rematch is refused for the caller's seat first, then for `no_history`, and then for a
