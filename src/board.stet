@@ -3,6 +3,7 @@ import json { Json }
 import ./circuit { Circuit }
 import ./crew { Crew, Job, Stage }
 import ./drill { Drill }
+import ./forecast { Forecast, forecast_for }
 import ./game { Game, Outcome, Refusal, Report }
 import ./grid { Finding, Grid }
 import ./network { Name, Network, PlaceId, Point, SwitchId, SwitchKind }
@@ -55,7 +56,7 @@ pub fn Board.new(drill: Drill) -> Board {
     sections: network.sections().map(id => section_view(game, id)),
     switches: List.filled_by(network.switches.size, id => switch_view(game, id)),
     calls: call_views(game),
-    crews: game.crews.map(crew => crew_view(network, crew)),
+    crews: crew_views(game),
     reports: game.reports.map(report => report_view(game, report)),
   }
 }
@@ -193,10 +194,32 @@ fn job_view(network: Network, job: Job) -> JobView {
   }
 }
 
-pub data AssignmentView { job: JobView, stage: Stage, until: Int }
-pub data CrewView { name: Name, at: Point, current: AssignmentView?, queue: List<JobView> }
+pub data AssignmentView { job: JobView, stage: Stage, until: Int, ends_at: Int? }
+pub data QueuedJobView { id: Int, task: TaskKind, target: Name, ends_at: Int? }
 
-fn crew_view(network: Network, crew: Crew) -> CrewView {
+pub data CrewView {
+  name: Name,
+  at: Point,
+  current: AssignmentView?,
+  queue: List<QueuedJobView>,
+  free_at: Int?,
+}
+
+fn crew_views(game: Game) -> List<CrewView> {
+  network = game.grid.circuit.network
+
+  // The jobs that are left when the drill ends are never done.
+  if game.grid.is_restored() {
+    return game.crews.map(crew => crew_view(network, crew, Forecast {}))
+  }
+
+  findings = List.filled_by(network.places.size, id => game.grid.finding(id))
+  game.crews.map(
+    crew => crew_view(network, crew, forecast_for(crew, network, findings, game.minute))
+  )
+}
+
+fn crew_view(network: Network, crew: Crew, forecast: Forecast) -> CrewView {
   CrewView {
     name: crew.name,
     at: crew.at,
@@ -204,8 +227,13 @@ fn crew_view(network: Network, crew: Crew) -> CrewView {
       job: job_view(network, current.job),
       stage: current.stage,
       until: current.until,
+      ends_at: forecast.ends.first(),
     }),
-    queue: crew.queue.map(job => job_view(network, job)),
+    queue: List.filled_by(crew.queue.size, position => {
+      JobView { id, task, target } = job_view(network, crew.queue[position])
+      QueuedJobView { id, task, target, ends_at: forecast.ends.get(position + 1) }
+    }),
+    free_at: forecast.free_at,
   }
 }
 

@@ -84,18 +84,43 @@ fn expected_job(model: Model, job: Job) -> json.Writer {
   json.object().put("id", job.id).put("task", task).put("target", target)
 }
 
-// How long the crew's present trip or work takes in all.
-fn stage_minutes(model: Model, crew: ModelCrew, task: Task) -> Int {
-  site = model.site(task)
-  if not crew.is_working {
-    return 1 + (site.x - crew.at.x).abs() + (site.y - crew.at.y).abs()
-  }
+fn trip_minutes(from: Point, to: Point) -> Int { 1 + (to.x - from.x).abs() + (to.y - from.y).abs() }
 
+// How long the work takes, as far as a player can know.
+fn known_minutes(model: Model, task: Task) -> Int? {
   match task {
     :patrol(_) => 10
     :open(_) | :close(_) => 5
-    :repair(id) => model.repair_minutes(id) else panic("a crew only repairs a break")
+    :repair(id) => if expected_finding(model, id) == "broken" {
+      model.repair_minutes(id)
+    } else {
+      none
+    }
   }
+}
+
+// How long the crew's present trip or work takes in all.
+fn stage_minutes(model: Model, crew: ModelCrew, task: Task) -> Int {
+  if not crew.is_working { return trip_minutes(crew.at, model.site(task)) }
+  known_minutes(model, task) else panic("a crew only repairs a break that's been found")
+}
+
+// The minute by which the crew should have done that many of its jobs.
+fn expected_end(model: Model, crew: ModelCrew, count: Int) -> Int? {
+  if model.is_over() { return none }
+
+  var end = model.minute - crew.minutes
+  for i, job in crew.jobs[..count] {
+    from = if i == 0 { crew.at } else { model.site(crew.jobs[i - 1].task) }
+    if i > 0 or not crew.is_working { end += trip_minutes(from, model.site(job.task)) }
+    end += try known_minutes(model, job.task)
+  }
+
+  end
+}
+
+fn with_time(take fields: json.Writer, name: Str, time: Int?) -> json.Writer {
+  if time is some(minute) { fields.put(name, minute) } else { fields }
 }
 
 fn expected_crew(model: Model, id: Int) -> Text {
@@ -107,11 +132,17 @@ fn expected_crew(model: Model, id: Int) -> Text {
       .object("job", expected_job(model, job))
       .put("stage", if crew.is_working { "working" } else { "traveling" })
       .put("until", model.minute - crew.minutes + stage_minutes(model, crew, job.task))
-    fields = fields.object("current", current)
+    fields = fields.object("current", with_time(current, "ends_at", expected_end(model, crew, 1)))
   }
 
-  queue = crew.jobs[min(1, crew.jobs.size)..].map(job => expected_job(model, job).finish())
-  fields.raw_list("queue", queue).finish()
+  var queue = List<Text>()
+  for i in 1..crew.jobs.size {
+    job = expected_job(model, crew.jobs[i])
+    queue.push(with_time(job, "ends_at", expected_end(model, crew, i + 1)).finish())
+  }
+
+  free_at = expected_end(model, crew, crew.jobs.size)
+  with_time(fields.raw_list("queue", queue), "free_at", free_at).finish()
 }
 
 fn expected_refusal(refusal: Refusal) -> json.Writer {
@@ -162,7 +193,7 @@ test "those boards use every word that a board has" {
   var unseen: List<Str> = [
     "unknown", "clear", "broken", "repaired", "held_by", "closed", "blown", "traveling", "working",
     "wires_down", "done", "found_break", "found_nothing", "blew_fuse", "dropped", "canceled",
-    "not_isolated", "no_break_found", "parallel", "held", "overload",
+    "not_isolated", "no_break_found", "parallel", "held", "overload", "ends_at", "free_at",
   ]
 
   for seed in 0..12 {

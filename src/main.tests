@@ -1065,3 +1065,122 @@ test "rematches are whole or refused while the original is played and deleted" w
     expect dispatcher.get("/drills").int_at("drills.size") == made.size
   })
 }
+
+// ## When each job should end
+
+data QueuedTime { ends_at: Int? }
+data CurrentTime { until: Int, ends_at: Int? }
+data CrewTimes { name: Text, current: CurrentTime?, queue: List<QueuedTime>, free_at: Int? }
+data BoardTimes is json.Json { crews: List<CrewTimes> }
+
+fn time_text(time: Int?) -> Text {
+  if time is some(minute) { "{minute}" } else { "-" }
+}
+
+// Each crew's times, as in "Red: until 12, ends 22 31 -, free -". A dash is one that's left out.
+fn times_of(board: Reply) -> List<Text> {
+  expect not board.contains("null")
+  times = json.decode<BoardTimes>(board.body) catch e { panic("{e}") }
+  times.crews.map(crew => {
+    free = "free {time_text(crew.free_at)}"
+    current = crew.current else return "{crew.name}: {free}"
+    ends = [time_text(current.ends_at)] + crew.queue.map(job => time_text(job.ends_at))
+    "{crew.name}: until {current.until}, ends {ends.join(" ")}, {free}"
+  })
+}
+
+test "the board shows when each job should end, and a cancellation moves the rest up"
+    with scenarios {
+  with_server(() => {
+    drill = Frostford([("School Hill", 30)])
+    drill.order("Red", ["patrol School Hill", "open N5", "patrol Quarry Road"])
+    expect times_of(drill.board()) == ["Red: until 12, ends 22 31 49, free 49", "Blue: free 0"]
+    expect times_of(drill.skip_to(15)) == ["Red: until 22, ends 22 31 49, free 49", "Blue: free 15"]
+
+    expect drill.ann.delete("{drill.path}/jobs/2").status() == 204
+    expect times_of(drill.board())[0] == "Red: until 22, ends 22 37, free 37"
+    expect reports_of(drill.skip_to(50), "Red").last() == "37 patrol Quarry Road: found_nothing"
+  })
+}
+
+// At minute 22, Red has found the break, and is told to open N5, repair it and close N5.
+fn with_a_planned_repair() -> Frostford {
+  drill = Frostford([("School Hill", 30)])
+  drill.order("Red", ["patrol School Hill"])
+  expect reports_of(drill.skip_to(22), "Red") == ["22 patrol School Hill: found_break"]
+  drill.order("Red", ["open N5", "repair School Hill", "close N5"])
+  drill
+}
+
+test "a repair's time counts its break's minutes, and the jobs end as shown" with scenarios {
+  with_server(() => {
+    drill = with_a_planned_repair()
+    expect times_of(drill.board())[0] == "Red: until 26, ends 31 65 74, free 74"
+    expect times_of(drill.skip_to(33))[0] == "Red: until 35, ends 65 74, free 74"
+    expect times_of(drill.skip_to(40))[0] == "Red: until 65, ends 65 74, free 74"
+
+    end = drill.skip_to(100)
+    expect reports_of(end, "Red")[1..]
+      == ["31 open N5: done", "65 repair School Hill: done", "74 close N5: done"]
+    expect_restored(end, 74, 5328)
+  })
+}
+
+test "the times don't foresee a refusal" with scenarios {
+  with_server(() => {
+    drill = with_a_planned_repair()
+    _ = drill.skip_to(24)
+    expect drill.ann.delete("{drill.path}/jobs/2").status() == 204
+    expect times_of(drill.board())[0] == "Red: until 25, ends 55 64, free 64"
+
+    board = drill.skip_to(25)
+    expect reports_of(board, "Red")[2..]
+      == ["25 repair School Hill: not_isolated", "25 close N5: dropped"]
+    expect times_of(board)[0] == "Red: free 25"
+  })
+}
+
+test "a repair of a clear section has no time, and nor has any job behind it" with scenarios {
+  with_server(() => {
+    drill = Frostford([("School Hill", 30)])
+    drill.order("Blue", ["patrol Ferry Dock"])
+    expect reports_of(drill.skip_to(12), "Blue") == ["12 patrol Ferry Dock: found_nothing"]
+    drill.order("Blue", ["open N7", "repair Ferry Dock", "patrol Lighthouse"])
+    expect times_of(drill.board())[1] == "Blue: until 35, ends 40 - -, free -"
+    expect times_of(drill.skip_to(40))[1] == "Blue: until 63, ends - -, free -"
+
+    board = drill.skip_to(63)
+    expect reports_of(board, "Blue").last() == "63 repair Ferry Dock: not_isolated"
+    expect times_of(board)[1] == "Blue: until 73, ends 83, free 83"
+  })
+}
+
+test "a drill that's over shows no times" with scenarios {
+  with_server(() => {
+    drill = with_a_planned_repair()
+    _ = drill.skip_to(70)
+    drill.order("Blue", ["patrol Hospital"])
+    expect times_of(drill.board())[1] == "Blue: until 88, ends 98, free 98"
+
+    end = drill.skip_to(100)
+    expect_restored(end, 74, 5328)
+    expect times_of(end) == ["Red: free -", "Blue: until 88, ends -, free -"]
+  })
+}
+
+test "every role sees a rematch's times, also after a restart" with scenarios {
+  with_server(() => {
+    original = with_a_planned_repair()
+    expect_restored(original.skip_to(100), 74, 5328)
+    Frostford { ann, path } = original.rematch_from(40)
+    (bo, cy) = (sign_up("bo"), sign_up("cy"))
+    expect ann.put("{path}/players/bo", as_dispatcher).status() == 204
+    expect ann.put("{path}/players/cy", as_red_leader.replace("Red", "Blue")).status() == 204
+
+    times: List<Text> = ["Red: until 65, ends 65 74, free 74", "Blue: free 40"]
+    for player in [ann, bo, cy] { expect times_of(player.get(path)) == times }
+    kill()
+    start([])
+    for player in [ann, bo, cy] { expect times_of(player.get(path)) == times }
+  })
+}
