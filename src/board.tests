@@ -206,3 +206,59 @@ test "those boards use every word that a board has" {
 
   expect unseen == []
 }
+
+// ## The times, against what then happens
+
+// A job's `ends_at` on some board. `ahead` has the ids of the crew's earlier jobs then.
+data Promise { job: Int, ends_at: Int, ahead: List<Int> }
+
+fn promises_on(board: Board) -> List<Promise> {
+  var promises = List<Promise>()
+  for crew in board.crews {
+    current = crew.current else continue
+    jobs = [(current.job.id, current.ends_at)] + crew.queue.map(job => (job.id, job.ends_at))
+    for i, (job, time) in jobs {
+      ends_at = time else continue
+      promises.push(Promise { job, ends_at, ahead: jobs[..i].map(((id, _)) => id) })
+    }
+  }
+
+  promises
+}
+
+// Checks every time that a random game's boards show, and returns the reports that bore one out.
+fn expect_promises_kept(seed: u64) -> List<Report> {
+  var promises = List<Promise>()
+  var game =
+    random_game.play(seed, (now, _) => promises.append(promises_on(Board(Drill("Storm", now)))))
+  game.advance_to(game.minute + 10_000)
+
+  reports = Map.of(game.reports, report => (Int(report.job.id), report))
+  var kept = List<Report>()
+  for promise in promises {
+    outcomes = (promise.ahead + [promise.job]).filter_map(id => reports.get(id)?.outcome)
+    if outcomes.any(outcome => outcome is :canceled | :refused(_) | :dropped) { continue }
+    if game.grid.is_restored() and game.minute < promise.ends_at {
+      expect not reports.has(promise.job)
+      continue
+    }
+
+    report = reports.get(promise.job) else panic("job {promise.job} never ended")
+    expect report.minute == promise.ends_at
+    kept.push(report)
+  }
+
+  kept
+}
+
+test "a job ends at each time that was shown for it, unless something stops it" (seed: u64) {
+  _ = expect_promises_kept(seed)
+}
+
+test "jobs of every kind bear out those times" {
+  kept = List.filled_by(12, seed => expect_promises_kept(u64(seed))).flat_map(reports => reports)
+  expect kept.any(report => report.job.task is :patrol(_))
+  expect kept.any(report => report.job.task is :open(_))
+  expect kept.any(report => report.job.task is :repair(_))
+  expect kept.any(report => report.outcome is :blew_fuse)
+}

@@ -1155,6 +1155,27 @@ test "a repair of a clear section has no time, and nor has any job behind it" wi
   })
 }
 
+test "a repair has no time until its break is found, even for the trainer" with scenarios {
+  with_server(() => {
+    drill = Frostford([("School Hill", 30)])
+    drill.order("Red", reds_four_jobs)
+    expect times_of(drill.skip_to(21))[0] == "Red: until 22, ends 22 31 - -, free -"
+    hidden = times_of(drill.board())
+    expect times_of(drill.skip_to(22))[0] == "Red: until 26, ends 31 65 74, free 74"
+    expect times_of(drill.rematch_from(21).board()) == hidden
+  })
+}
+
+test "a second repair of a break counts in full, until the first has ended" with scenarios {
+  with_server(() => {
+    drill = with_a_planned_repair()
+    _ = drill.skip_to(60)
+    drill.order("Blue", ["repair School Hill"])
+    expect times_of(drill.skip_to(64))[1] == "Blue: until 81, ends 111, free 111"
+    expect times_of(drill.skip_to(65))[1] == "Blue: until 81, ends -, free -"
+  })
+}
+
 test "a drill that's over shows no times" with scenarios {
   with_server(() => {
     drill = with_a_planned_repair()
@@ -1182,5 +1203,21 @@ test "every role sees a rematch's times, also after a restart" with scenarios {
     kill()
     start([])
     for player in [ann, bo, cy] { expect times_of(player.get(path)) == times }
+  })
+}
+
+test "the first version's drills show their times" with scenarios {
+  with_old_data(() => {
+    expect times_of(old_drill("behind blown").board())
+      == ["Red: until 53, ends 53 62, free 62", "Blue: free 25"]
+    expect times_of(old_drill("not begun").board())[0] == "Red: until 12, ends 22 - -, free -"
+  })
+}
+
+// That version didn't keep the storm's breaks, so the repair's minutes come from its finding.
+test "the second version's drills show their times as their clocks run" with scenarios {
+  with_data(old_data_2, 22m + 30s, () => {
+    expect times_of(old_drill("running").board())
+      == ["Red: until 23, ends 53 62, free 62", "Blue: free 22"]
   })
 }
