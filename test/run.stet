@@ -11,7 +11,10 @@ data Joined is Json { token: Text }
 data DrillId is Json { id: Text }
 data NewJob is Json { crew: Text, task: Text, target: Text }
 data JobId is Json { id: Int }
-data Report { outcome: Text }
+data Report { minute: Int, crew: Text, outcome: Text }
+data Timed { ends_at: Int }
+data BusyCrew { name: Text, current: Timed, queue: List<Timed>, free_at: Int }
+data BusyBoard is Json { crews: List<BusyCrew> }
 data Section { finding: Text, held_by: Text? }
 data Board is Json { dark_minutes: Int, sections: List<Section>, reports: List<Report> }
 data SectionDebrief { dark_minutes: Int }
@@ -133,6 +136,12 @@ fn shown(api: web.Client, id: Str) -> List<Text> {
   [board.text(), debrief.text()]
 }
 
+fn check_times(crew: BusyCrew, reports: [Report]) {
+  promised = [crew.current.ends_at] + crew.queue.map(job => job.ends_at)
+  ended = reports.filter(report => report.crew == crew.name).map(report => report.minute)
+  if promised != ended or ended.last() != crew.free_at { panic("a job didn't end as shown") }
+}
+
 // Starts the server, and waits until it says that it's ready.
 pub fn start() -> exec.Child {
   program = settings.program("PROGRAM") else panic("PROGRAM isn't set")
@@ -172,6 +181,8 @@ fn main() {
     _ = api.post_json<JobId>("/drills/{id}/jobs", json.encode(job))
   }
 
+  busy_crews = api.get_json<BusyBoard>("/drills/{id}").crews
+
   // This one request plays every job.
   _ = api.post("/drills/{id}/skip", :json(`{"minutes":1440}`))
 
@@ -180,6 +191,7 @@ fn main() {
   board = api.get_json<Board>("/drills/{id}")
   if board.dark_minutes != 1440 * 2_000_000 { panic("the total is wrong") }
   if board.reports.count(report => report.outcome == "blew_fuse") != 2000 { panic("a job is lost") }
+  for crew in busy_crews { check_times(crew, board.reports) }
   check_debrief_and_rematch(api, id)
 
   play_busy_days(api, :line)
