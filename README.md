@@ -131,6 +131,26 @@ section beyond it is held, as long as an open switch stands between them.
 A refusal drops that crew's queued switching and repairs. Closing onto a break isn't refused: it
 blows a fuse, perhaps a neighbor's.
 
+**The board says when each job should end.** A crew's `current` job and each one in its `queue` have
+an `ends_at`, while `until` is only the end of the present trip or piece of work. The crew's `free_at`
+is when its last job should end, or the present minute if it has none. Here Red has found School
+Hill's 30-minute break at minute 22, and has been given the other three jobs:
+
+    {"name": "Red", "at": {"x": 8, "y": 9},
+     "current": {"job": {"id": 2, "task": "open", "target": "N5"},
+                 "stage": "traveling", "until": 26, "ends_at": 31},
+     "queue": [{"id": 3, "task": "repair", "target": "School Hill", "ends_at": 65},
+               {"id": 4, "task": "close", "target": "N5", "ends_at": 74}],
+     "free_at": 74}
+
+- The times count on from `until`, with each trip starting at the site of the job before. Every role
+  sees the same ones.
+- They count as if every job goes ahead, and don't foresee a refusal, a blown fuse or the end of the
+  drill. They change when a job is canceled, refused or dropped.
+- A repair has a time only while its section's `finding` is `broken`. If it's `unknown`, `clear` or
+  `repaired`, that job and all those behind it have no `ends_at`, and the crew has no `free_at`.
+- Once the drill is over, both fields are left out everywhere.
+
 **The drill ends** when every break is repaired and every customer has power. Its score is
 `dark_minutes`, and lower is better.
 
@@ -142,7 +162,7 @@ blows a fuse, perhaps a neighbor's.
 | `POST /logout`, `DELETE /me` | a member | Ends the session, or deletes the account and the drills that it trains |
 | `POST /drills` | a member | Sets up a paused drill, with the caller as its trainer |
 | `GET /drills` | a member | Lists their drills. Pass a reply's `next` as `?from=` for more |
-| `GET /drills/:id` | a player | The board: who has power, loads, findings, calls, crews, reports and the total |
+| `GET /drills/:id` | a player | The board: who has power, loads, findings, calls, crews and their jobs' times, reports and the total |
 | `GET /drills/:id/debrief` | a player | Where the total came from: the curve, and each section, found break and crew |
 | `POST /drills/:id/rematch` | the trainer | Sets up a paused drill from any minute of this one, and returns its `id` |
 | `GET /drills/:id/players` | a player | Lists the people and their roles |
@@ -203,6 +223,10 @@ long a reply takes.
 **The board.** Proved: it shows the game's own minute, total and dark customers, each section's
 power and finding, each load and capacity, and each switch's position. Its calls, crews, holds and
 reports, and the JSON itself, are only tested, field by field against the model.
+
+**When jobs should end.** Proved: the times give away no hidden break, since they're part of the visit
+that "Hidden breaks" covers. Only tested: the times themselves and when they're left out, against the
+model, and that a job then ends at each `ends_at` that was shown for it, on random games.
 
 **The debrief.** Proved: it has the game's own minute and total, its sections' `dark_minutes` add up to
 exactly that total, and each crew's three times add up to the minute. It lists no break on a section
