@@ -185,6 +185,10 @@ The proofs hold for every town and every order of events. They're about calls th
 they take the library's sign-in and store on trust. "The model" is a plain version of the game that
 goes a minute at a time, and is played beside the real one on random towns.
 
+Three things that the rules below rely on are only tested: that a town and an order are read as
+they were sent, that a crew works the switch that it was sent to and reports what happened, and that a
+saved drill comes back the same after a restart.
+
 **Repairs.** Proved: a section that a crew holds has an open switch, and not just a blown one, on
 every path to every source, from the start of the repair to its end. The check on site allows a
 repair just when the section is isolated, nobody holds it and a patrol has found its break, and says
@@ -192,22 +196,24 @@ repair just when the section is isolated, nobody holds it and a patrol has found
 That a crew gets on with its work is only tested, against the model.
 
 **Switching.** Proved: no line or source ever carries more than its capacity, counting everyone that
-it feeds, and the grid never refuses a safe close. It refuses one that would end a held section's
-isolation as `held`, and names such a section. The switches that the storm or a close opens are
-marked blown, and one that a crew opens is not. Which fuse blows, which of several held sections is
-named, and which reason any other refused close gives, are only tested, against the model.
+it feeds. The check on site never refuses a safe close. If a close would end a held section's
+isolation, the check refuses it as `held`, and names such a section. A switch that the storm or a close
+opens is marked `blown`, and a switch that a crew opens is not. Which fuse blows, which of several held
+sections is named, and which reason any other refused close gives, are only tested, against the model.
 
-**Old drills.** Proved: converting a saved game keeps its minute, total, crews and power, leaves each
-held section isolated, and changes no switch unless one wasn't. Only tested: that the old files are
-read, on a folder from each earlier version, and that a running drill's last minutes are played as the
-first version would have, against the model.
+**Old drills.** Proved: converting a saved game keeps its minute, total, crews and power, and leaves
+each held section isolated. If every held section was already isolated, it changes no switch. That's
+about the game as it was last saved, which for a running drill may be earlier than its board showed.
+Only tested: that the old files are read and the rest of the drill is carried over, on a folder from
+each earlier version, and that a running drill's last minutes are played as the first version would
+have, against the model.
 
-**The total.** Proved: however far a drill is advanced, each minute adds exactly the customers who
-are dark in it, and no order or cancellation adds or removes any. Catching up brings a running drill
-to the minute that its clock shows, unless it has ended or is already further on, and leaves a paused
-one alone. Only tested: that the routes catch up to the right time, what happens if the machine's
-clock is set back, that a skip moves a running clock too, and that two short advances end just as
-one long one does.
+**The total.** Proved: however far a drill is played, each minute adds exactly the customers who are
+dark in it, and no order or cancellation adds or removes any. Given the time, a running drill plays up
+to the minute that its clock shows, unless it has ended or is already further on, and a paused one
+stays as it is. Only tested: that the routes give it the right time, what happens if the machine's
+clock is set back, that a skip moves a running clock too, and that two short skips end just as one
+long one does.
 
 **Hidden breaks.** Proved: a section's finding is "unknown" until a crew has finished a patrol of
 that very section.
@@ -221,8 +227,8 @@ behind for later replies, are only tested, on two servers that differ in one bre
 long a reply takes.
 
 **The board.** Proved: it shows the game's own minute, total and dark customers, each section's
-power and finding, each load and capacity, and each switch's position. Its calls, crews, holds and
-reports, and the JSON itself, are only tested, field by field against the model.
+power and finding, each load and capacity, and each switch's position. The rest, such as the map,
+calls, crews, holds and reports, and the JSON itself, is only tested, field by field against the model.
 
 **When jobs should end.** Proved: the times give away no hidden break, since they're part of the visit
 that "Hidden breaks" covers. Only tested: the times themselves and when they're left out, against the
@@ -234,12 +240,13 @@ that hasn't been patrolled. The curve, each section's share and outages, how a c
 its counts, that every found break is listed with the right minutes, and the JSON itself, are only
 tested, field by field against the model.
 
-**The rematch.** Proved: it stands at the minute that its replay was given, unless the town was
-restored sooner, and making one changes no other drill's seats. It's an ordinary drill, so all that's
-proved above holds for it. Only tested, on random games: that it has the same breaks, that it shows
-just what the original did in that minute, and so nothing that was found later, and that the same
-orders and cancellations then give the same ending. That it leaves the original's game alone, and whom
-it seats, are only tested too.
+**The rematch.** Proved: replaying a drill to a given minute stops at that minute, unless the town is
+restored sooner, and making a rematch changes no other drill's seats. From then on it's an ordinary
+drill, so the rules above hold as it's played. That it starts from the right place isn't proved. Only
+tested, on random games: that it has the same breaks, that it shows just what the original did in that
+minute, and so nothing that was found later, and that the same orders and cancellations then give the
+same ending. That the route uses the `from_minute` that was asked for, that it leaves the original's
+game alone, and whom it seats, are only tested too.
 
 **Roles.** Proved:
 - Each role is permitted just what the tables above say of looking, ordering jobs and running a drill.
