@@ -61,3 +61,51 @@ minor, since it only affects data from the first version.
 - A second server on the same data is refused, and data behind a link opens. A journal that's cut
   short after a kill opens at its last whole change, and the log says so.
 - A visit took the same time, within 1%, on three drills that differed only in hidden breaks.
+
+## 2027-01-08, a second review, at 2c3282d
+
+### Bugs
+
+No new ones. The code hasn't changed since the review above, so its two still stand. I saw the first
+again, and didn't retry the second.
+
+### For the owner to decide
+
+- **Should one player be able to use up a drill's 2,000 jobs?** A dispatcher ordered and canceled a
+  patrol 2,000 times, as a faulty script might. Even after they were removed, the trainer's order got
+  409 `too_many_jobs`, so the drill could never be won. A rematch from a later minute was just as stuck,
+  and only one from before those orders could be played. NOTES gives the limit, but README doesn't.
+- **A running drill can't be paused while the disk is full.** `DELETE /drills/:id/clock` gets 507, like
+  an order, so the total goes on growing while nobody can play. Once there's room, the trainer has to
+  go back by a rematch.
+- **Visits to a very large running drill get slow if nobody changes it.** The town had 200 sections in
+  a line and 198 breaks, with 1,990 closes queued, and was left running until they were all done. Each
+  visit then took 0.3 s, and with 99 people asking once a second, up to 15 s. Every visit got 200, other
+  drills were answered within 0.2 s, and after a pause a visit took 0.02 s. It takes a contrived drill.
+
+### Tried, with nothing wrong
+
+- 400 random towns on running clocks, 40 at a time, with a dispatcher and a crew leader giving random
+  orders and cancellations. Every one could then be won from what the board showed. 6,908 boards seen
+  along the way each matched a rematch from that minute, and so did the 400 final debriefs.
+- 59 odd names for members, with slashes, dots, `%`, `?`, `#`, accents, other cases and other scripts.
+  Each was either refused at `/join`, or could log in, be seated and leave.
+- Towns with repeated or misspelled keys, nulls, odd numbers, bad encodings, control characters in
+  names and a switch between two sources. Each got 400, or came back the same after a kill.
+- 1,800 random storms over 12 restarts: the sections were hit evenly, every repair time from 30 to 90
+  came up, and no start began with the same storm as another.
+- 105 people racing for a drill's seats stopped at exactly 100. Then 99 of them read and ordered for 15
+  seconds, and no request took over a second.
+- A member in 10,600 drills, 100 of them their own with 100 people each: the list paged in order, and
+  deleting the account took 0.3 s. In 60 races of a deletion with seating and rematches, no seat was
+  left behind.
+- About 50,000 requests whose callers hung up at once. No minute was taken back, and no drill stuck.
+- Upgrading 300 running drills from the first version, with five kills or stops during startup, and also
+  by way of the second version. Every board and seat was kept. Both old versions refuse today's data
+  without harming it, and today's won't start on a folder that the first version is using.
+- A disk that stopped taking writes and then recovered kept just the jobs that got 201. With memory
+  held to 64 MB, more large drills got 500 or 503, and those that were made survived a kill.
+- Each data file removed, halved or with a bit flipped, after a clean stop: the server kept every job
+  or refused to start. With its folder replaced while in use, writes got 503.
+- An `Idempotency-Key` used on two drills, by two people and after a kill; odd job and drill ids;
+  `HOSTS`; and the log, which had no token or password.
