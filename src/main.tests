@@ -1221,3 +1221,63 @@ test "the second version's drills show their times as their clocks run" with sce
       == ["Red: until 23, ends 53 62, free 62", "Blue: free 22"]
   })
 }
+
+// ## Members' names
+
+// Each person in the drill, as in "bo dispatcher".
+fn players_of(trainer: TestClient, path: Str) -> List<Text> {
+  rows_of(trainer.get("{path}/players"), "players", ["name", "role"]).sorted()
+}
+
+test "a member who's named by an address is seated, given a new role and removed" with scenarios {
+  with_server(() => {
+    Frostford { ann, path } = Frostford([("School Hill", 30), ("Birch Heights", 30)])
+    (member, namesake) = (sign_up("bo@example.com"), sign_up("bo"))
+    expect ann.put("{path}/players/bo@example.com", as_dispatcher).status() == 204
+    for _ in 0..2 {
+      expect member.get(path).status() == 200 and namesake.get(path).status() == 404
+      expect order(member, path, "Red", "patrol", "School Hill").status() == 201
+      kill()
+      start([])
+    }
+
+    expect ann.put("{path}/players/BO%40Example.com", as_red_leader).status() == 204
+    expect players_of(ann, path) == ["ann trainer", "bo@example.com crew_leader"]
+    expect ann.delete("{path}/players/bo@example.com").status() == 204
+    expect member.get(path).status() == 404
+  })
+}
+
+// The third version saved this folder in the 19th minute of a scene.
+const old_data_3 = embed "../test/old_data_3/"
+
+test "an earlier member who's named by an address is seated, kept by a rematch and may leave"
+    with scenarios {
+  name = each("bo@north", "Bo @ Depot")
+  with_data(old_data_3, 20m, () => {
+    (ann, member) = (log_in("ann"), log_in(name))
+    original = Frostford { ann, path: "/drills/{ann.post("/drills", hamlet()).text_at("id")}" }
+    seat = "players/{name.percent_encode()}"
+    expect ann.put("{original.path}/{seat}", as_dispatcher).status() == 204
+
+    rematch = original.rematch(`{"keep_players":true}`)
+    for path in [original.path, rematch.path] {
+      expect member.get(path).status() == 200
+      expect member.delete("{path}/{seat}").status() == 204
+      expect member.get(path).status() == 404
+    }
+  })
+}
+
+test "an address that's nobody's, or the trainer's own, isn't seated" with scenarios {
+  with_server(() => {
+    ann = sign_up("ann@example.com")
+    path = "/drills/{ann.post("/drills", hamlet()).text_at("id")}"
+    expect ann.put("{path}/players/nobody@example.com", as_dispatcher).status() == 404
+
+    own = "{path}/players/ann@example.com"
+    for reply in [ann.put(own, as_dispatcher), ann.delete(own)] {
+      expect reply.status() == 409 and reply.text_at("error") == "is_trainer"
+    }
+  })
+}

@@ -1,0 +1,2 @@
+
+1536957356 36577 41 2 4603
