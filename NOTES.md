@@ -23,6 +23,7 @@ None.
     own minute.
 12. A job ends at just the `ends_at` that was shown for it, unless the drill ends first, or it or a job
     ahead of it is canceled, refused or dropped.
+13. A trainer can seat any member by the name that they joined with, and that seats nobody else.
 
 ## Other rules
 - Only the trainer makes minutes pass. A drill starts paused, and can run or be skipped ahead.
@@ -61,6 +62,8 @@ None.
 - If the machine's clock is set back, a running drill's board goes back with it, though never past
   the last change.
 - Any member may be a trainer, and may seat any member without asking.
+- Two spellings name the same player just when `/join` and `/login` count them as one name. So case is
+  ignored letter by letter, but "ß" isn't "SS", and "İ" isn't "i".
 - Someone who isn't in a drill gets 404 for it. A trainer can't leave or hand over their drill.
 - A town has at most 20 sources, 200 sections, 400 switches and 20 crews, on a map from 0 to 100 each
   way. Its names are matched exactly, and have up to 40 characters. Its title has up to 100.

@@ -13,6 +13,9 @@ It listens on 127.0.0.1:8080 and saves to data/. Set `HOST`, `PORT` and `DATA` t
 The service is meant for a utility's own network. Anyone who can reach it may join, any member may be
 a trainer, and a trainer may seat any member without asking.
 
+A member's name is only a label. It may be an email address, but **addresses aren't checked**, so
+someone could join under another person's, as they could under their name.
+
 A running drill follows the machine's clock. If that's set back, the drill's board goes back with it,
 though never past the last change.
 
@@ -176,6 +179,9 @@ Hill's 30-minute break at minute 22, and has been given the other three jobs:
 | `DELETE /drills/:id` | the trainer | Deletes the drill |
 | `GET /healthz` | anyone | Says that the server is up |
 
+`:name` is the name that the member joined with, in either letter case. Percent-encode it, as in
+`/players/Bo%20%40%20Depot` for `Bo @ Depot`, though an `@` may also be sent as it is.
+
 An error has a code in `error`, a `message`, and often the `field` at fault. A write that repeats an
 `Idempotency-Key` header gets the first reply.
 
@@ -255,6 +261,9 @@ game alone, and whom it seats, are only tested too.
   for a rematch until it has been given that permission, for that crew and task. That it asked about
   the right caller and drill is only tested, and so is that an outsider learns nothing of a drill.
 - No route lets anyone but the trainer change an existing drill's players, except by leaving.
+
+That a name seats or removes the member who joined with it, and nobody else, is only tested, on
+addresses, other alphabets and each ASCII punctuation mark.
 
 **Checked at every save,** and not proved: only a drill's own people change it, apart from the upgrade
 of an old running one; only its trainer runs its clock, deletes it or seats people in it as it's made;

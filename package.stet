@@ -20,4 +20,6 @@ limits src/main.stet
   only src/main may use src/state.play_old_minutes
   only src/state may use src/drill.Drill.play_old_minutes
   only src/drill may use src/game.Game.played_by_old_rule
+  // A name is only a label here, and no address is ever confirmed, so `by_name` would miss members.
+  nobody may use members.Members.by_name
   nobody may use saved_state.Tx.skip_proof

@@ -139,14 +139,14 @@ pub fn State.seat_player(edit self, tx: Tx, id: Str, name: Str, take role: Role)
   claim if succeeds { (old self).allows(tx.user_id, id, :supervise) }
 
   @permit(tx.user_id, id, :supervise)
-  member = error.found(tx.members.by_name(name))
+  member = error.found(tx.members.any_by_name(name))
   @refuse_if_trainer(id, member.id)
   @seats.put((id, member.id), Seat { name: member.name, role })
 }
 
 // A player may leave, and the trainer may remove any of them.
 pub fn State.remove_player(edit self, tx: Tx, id: Str, name: Str) {
-  member_id = tx.members.by_name(name)?.id
+  member_id = tx.members.any_by_name(name)?.id
   @permit(tx.user_id, id, if member_id == tx.user_id { :look } else { :supervise })
   key = (id, error.found(member_id))
   if not @seats.has(key) { fail error.not_found() }

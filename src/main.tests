@@ -1,6 +1,7 @@
 // These tests run the real server on a simulated network, disk and clock.
 import json
 import tasks
+import unicode
 import server/access_test { Customer }
 import server/request_search
 import server/scenarios {
@@ -13,14 +14,13 @@ import ./scenario { NewBreak, NewCrew, NewSection, NewSource, NewSwitch, Scenari
 
 fn with_server(scenario: fn()) { scenarios.run(main, scenario) }
 
-fn sign_up(name: Str) -> TestClient {
-  as_user(name).with_login(anonymous().post("/join", "name={name}&password={name}+password", :form))
+fn send_login(path: Str, name: Str) -> Reply {
+  encoded = name.percent_encode()
+  anonymous().post(path, "name={encoded}&password={encoded}+password", :form)
 }
 
-fn log_in(name: Str) -> TestClient {
-  as_user(name)
-    .with_login(anonymous().post("/login", "name={name}&password={name}+password", :form))
-}
+fn sign_up(name: Str) -> TestClient { as_user(name).with_login(send_login("/join", name)) }
+fn log_in(name: Str) -> TestClient { as_user(name).with_login(send_login("/login", name)) }
 
 // North feeds Mill and then Farm, which is broken. South has a spare connection to Farm.
 fn hamlet(title: Str = "Storm") -> Text {
@@ -1225,8 +1225,10 @@ test "the second version's drills show their times as their clocks run" with sce
 // ## Members' names
 
 // Each person in the drill, as in "bo dispatcher".
-fn players_of(trainer: TestClient, path: Str) -> List<Text> {
-  rows_of(trainer.get("{path}/players"), "players", ["name", "role"]).sorted()
+fn players_of(client: TestClient, path: Str) -> List<Text> {
+  list = client.get("{path}/players")
+  players = List.filled_by(list.int_at("players.size"), i => "players.{i}")
+  players.map(it => "{list.text_at("{it}.name")} {list.text_at("{it}.role")}").sorted()
 }
 
 test "a member who's named by an address is seated, given a new role and removed" with scenarios {
@@ -1278,6 +1280,49 @@ test "an address that's nobody's, or the trainer's own, isn't seated" with scena
     own = "{path}/players/ann@example.com"
     for reply in [ann.put(own, as_dispatcher), ann.delete(own)] {
       expect reply.status() == 409 and reply.text_at("error") == "is_trainer"
+    }
+  })
+}
+
+// Seats that member, changes their role, removes them and has them leave, by each case of their
+// name.
+fn expect_name_works(drill: Frostford, name: Str, member: TestClient) {
+  Frostford { ann, path } = drill
+  seats = [copy name, unicode.upper(name), unicode.lower(name)].map(
+    spelling => "{path}/players/{spelling.percent_encode()}"
+  )
+  for i, remover in [ann, member] {
+    expect ann.put(seats[i], as_dispatcher).status() == 204
+    expect ann.put(seats[2], as_red_leader).status() == 204
+    expect players_of(member, path) == ["ann trainer", "{name} crew_leader"].sorted()
+    expect remover.delete(seats[1 - i]).status() == 204
+    expect players_of(ann, path) == ["ann trainer"]
+  }
+}
+
+// They all join first, so that a name has others like it to be mistaken for.
+test "each name that can join seats its own member, and nobody else" with scenarios {
+  set_time_limit(120s)
+  marks = List.filled_by(95, i => u8(32 + i)).filter(c => not c.is_letter() and not c.is_digit())
+  var names = marks.flat_map(c => ["{Char(c)}Bo", "Bo{Char(c)}north", "Bo{Char(c)}@north"])
+  names.extend([
+    "Bo",
+    "Bo%40north",
+    "Bó@north",
+    "Бо@Север",
+    "Οδός@north",
+    "電@北",
+    "B@" + "o".repeat(62),
+  ])
+  with_server(() => {
+    drill = Frostford([("School Hill", 30)])
+    replies = names.map(name => send_login("/join", name))
+    for i, name in names {
+      is_valid = not name.contains("/") and not name.starts_with(" ")
+      expect replies[i].status() == if is_valid { 200 } else { 400 }
+      if is_valid {
+        expect_name_works(drill, name, as_user(name).with_login(replies[i]))
+      }
     }
   })
 }
