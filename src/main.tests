@@ -723,6 +723,72 @@ test "the old rule ends at the first start, however often the server restarts" w
   })
 }
 
+// ## Which switches an upgrade opens
+
+// The first version saved this folder too, in the same way. Each drill has 30-minute breaks on
+// School Hill and Birch Heights, and Red repairs the first from minute 23 to 53, behind blown N5.
+// The clocks run at the pace of a real one.
+const old_repairs = embed "../test/old_repairs/"
+
+fn n5_and_s3(board: Reply) -> Text { "{position_of(board, "N5")} {position_of(board, "S3")}" }
+
+test "a repair that ended before the upgrade opens no switch" with scenarios {
+  with_data(old_repairs, 18m + 30s, () => {
+    drill = old_drill("running from 50")
+    for _ in 0..2 {
+      board = drill.board()
+      expect board.int_at("minute") == 68 and board.int_at("dark_minutes") == 12_036
+      expect n5_and_s3(board) == "blown blown"
+      kill()
+      start([])
+    }
+
+    drill.order("Blue", ["patrol Birch Heights", "repair Birch Heights"])
+    expect reports_of(drill.skip_to(100), "Blue")
+      == ["89 patrol Birch Heights: found_break", "90 repair Birch Heights: not_isolated"]
+  })
+}
+
+test "blown switches open only if the repair is under way in the minute of the upgrade"
+    with scenarios {
+  (title, downtime, minute, positions) = each(
+    ("running from 25", 27m, 52, "open open"),
+    ("running from 25", 28m, 53, "blown blown"),
+    ("running from 21", 18m, 39, "open open"),
+    ("paused at 40", 1h, 40, "open open"),
+  )
+
+  with_data(old_repairs, downtime + 30s, () => {
+    drill = old_drill(title)
+    expect drill.board().int_at("minute") == minute and n5_and_s3(drill.board()) == positions
+
+    kill()
+    wait(30m)
+    start([])
+    later = drill.skip_to(100)
+    expect reports_of(later, "Red").last() == "53 repair School Hill: done"
+    expect n5_and_s3(later) == positions
+  })
+}
+
+// At minute 30, Blue was told to patrol Birch Heights, open S3 and repair it. The clock ran
+// from 50.
+test "a repair that's under way behind an open switch opens no other" with scenarios {
+  with_data(old_repairs, 18m + 30s, () => {
+    drill = old_drill("both crews")
+    expect drill.board().int_at("minute") == 68 and n5_and_s3(drill.board()) == "blown open"
+    expect reports_of(drill.skip_to(100), "Blue").last() == "96 repair Birch Heights: done"
+  })
+}
+
+// The third version upgraded this one at minute 68, and opened both switches.
+test "a drill that has already been upgraded stays as it is" with scenarios {
+  with_data(old_data_3, 20m + 30s, () => {
+    board = old_drill("running from 50").board()
+    expect board.int_at("minute") == 70 and n5_and_s3(board) == "open open"
+  })
+}
+
 // ## Drills from before a drill kept its history
 
 // The second version saved this folder, in the same way.

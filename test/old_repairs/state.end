@@ -1,0 +1,2 @@
+
+418225976 27525 34 2 4603
