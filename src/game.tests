@@ -1,7 +1,8 @@
+import bytes
 import json
 import ./board { Board }
 import ./debrief { debrief_of }
-import ./drill { Drill }
+import ./drill { Drill, RunningClock }
 import ./history { Given }
 import ./model { Model }
 import ./network { SwitchId }
@@ -160,16 +161,26 @@ test "random games reach every hazard, blow fuses and are sometimes won" {
   expect games.any(game => game.grid.is_restored())
 }
 
+// ## Upgrading, against the model
+
+fn after_old_minutes(model: Model, minutes: Size) -> Model {
+  var later = Model { ..model, uses_old_rule: true }
+  for _ in 0..minutes { later.tick() }
+  Model { ..later, uses_old_rule: false }
+}
+
+// Whether a repair is under way behind only a blown switch.
+fn is_exposed(model: Model) -> Bool { model.held().any(section => not model.is_isolated(section)) }
+
+fn expect_upgraded(game: Game, model: Model) {
+  expect_same(game, if is_exposed(model) { Model { ..model, blown: Set() } } else { model })
+}
+
 // Returns whether the upgrade had to open the blown switches.
 fn expect_old_rule_agrees(game: Game, model: Model, minutes: Size) -> Bool {
-  var expected = Model { ..model, uses_old_rule: true }
-  for _ in 0..minutes { expected.tick() }
-  expected.uses_old_rule = false
-  is_exposed = expected.held().any(section => not expected.is_isolated(section))
-  if is_exposed { expected.blown = Set() }
-
-  expect_same(game.played_by_old_rule(game.minute + minutes), expected)
-  is_exposed
+  expected = after_old_minutes(model, minutes)
+  expect_upgraded(game.played_by_old_rule(game.minute + minutes), expected)
+  is_exposed(expected)
 }
 
 test "an old drill's last minutes agree with the model's old rule" {
@@ -181,6 +192,49 @@ test "an old drill's last minutes agree with the model's old rule" {
   }
 
   expect openings > 0
+}
+
+data FirstVersionDrill { title: Text, game: SavedGame, clock: RunningClock? }
+
+// What the first version would have saved, once it had played the game as far as `later`.
+fn saved_by_first_version(game: Game, later: Model, is_running: Bool) -> FirstVersionDrill {
+  var saved = game.played_by_old_rule(later.minute).stand_in()
+  saved.grid = saved.grid.with_blown(later.blown)
+  clock = RunningClock { since: Moment.epoch(), minute: later.minute, pace: 1 }
+  FirstVersionDrill { title: "Storm", game: saved, clock: if is_running { clock } else { none } }
+}
+
+fn read_as_drill<T: store.Row>(row: T) -> Drill {
+  var cell = List<u8>()
+  bytes.write_row(row, edit cell)
+  bytes.read_row<Drill>(cell) else panic("the drill can't be read")
+}
+
+// The row is saved and read again half way, as it is if the server dies during the upgrade.
+fn upgraded_after(saved: FirstVersionDrill, minutes: Size) -> Game {
+  var drill = read_as_drill(read_as_drill(saved))
+  if drill.has_old_minutes { drill.play_old_minutes(Moment.from_seconds(minutes)) }
+  read_as_drill(drill).game
+}
+
+test "whenever a drill was saved, an upgrade changes a switch only for a repair that then needs it" {
+  var seen = Set<(Bool, Bool)>()
+  for seed in 0..20 {
+    _ = random_game.play(u64(seed), (game, model) => {
+      at_save = after_old_minutes(model, 2 * seed)
+      downtime = game.minute % 45
+      at_upgrade = after_old_minutes(at_save, downtime)
+      for (is_running, expected) in [(false, at_save), (true, at_upgrade)] {
+        saved = saved_by_first_version(game, at_save, is_running)
+        expect_upgraded(upgraded_after(saved, downtime), expected)
+      }
+
+      seen.add((is_exposed(at_save), is_exposed(at_upgrade)))
+    })
+  }
+
+  // Such a repair was under way at the save, at the upgrade, at both and at neither.
+  expect seen.size == 4
 }
 
 // ## Rewinding
