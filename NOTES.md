@@ -24,6 +24,7 @@ None.
 12. A job ends at just the `ends_at` that was shown for it, unless the drill ends first, or it or a job
     ahead of it is canceled, refused or dropped.
 13. A trainer can seat any member by the name that they joined with, and that seats nobody else.
+14. An upgrade changes no switch, unless a repair is then under way behind only a blown one.
 
 ## Other rules
 - Only the trainer makes minutes pass. A drill starts paused, and can run or be skipped ahead.
@@ -38,8 +39,9 @@ None.
 - Opening an open switch, or closing a closed one, takes the usual time and does nothing.
 - A break always blows a fuse, which shows as `blown` until a crew opens or closes it.
 - A drill that was saved while a blown switch counted as isolation keeps its minute and total. If a
-  repair was under way behind only a blown switch, all of that drill's blown switches become `open`,
-  and the repair goes on. Any other drill's stay `blown`.
+  repair is under way behind only a blown switch in the minute of the upgrade, downtime included, all
+  of that drill's blown switches become `open`, and the repair goes on. A repair that ends in that
+  minute is no longer under way, and one that begins in it is.
 - An outage ends only if the power stays on for a minute, so a flicker brings no second call.
 - A close is refused for the load that it would pick up, even if a break would have blown a fuse.
 - Canceling a job loses its progress. A crew that was on the road starts again from where it last

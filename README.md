@@ -20,10 +20,11 @@ A running drill follows the machine's clock. If that's set back, the drill's boa
 though never past the last change.
 
 **Upgrading from when a blown fuse counted as isolation.** Old drills open with their minute and
-total. If a repair was under way behind only a blown switch, that drill's blown switches become
-`open`, and the repair goes on. The first start plays each running drill up to that moment by the old
-rule, and saves it, so it needs a disk that it can write to. The old version can't open the data
-afterwards, so take a backup first.
+total. The first start plays each running drill up to that moment by the old rule, downtime included,
+and saves it, so it needs a disk that it can write to. If a repair is then under way behind only a
+blown switch, that drill's blown switches become `open`, and the repair goes on. Otherwise each switch
+is as the old version would have shown it. A drill that has already been upgraded stays as it is. The
+old version can't open the data afterwards, so take a backup first.
 
 **Upgrading from before the debrief.** Drills from either earlier version open and play on, but they
 kept no history. They never get a debrief or a rematch, and both routes answer them with 409
@@ -211,8 +212,9 @@ sections is named, and which reason any other refused close gives, are only test
 each held section isolated. If every held section was already isolated, it changes no switch. That's
 about the game as it was last saved, which for a running drill may be earlier than its board showed.
 Only tested: that the old files are read and the rest of the drill is carried over, on a folder from
-each earlier version, and that a running drill's last minutes are played as the first version would
-have, against the model.
+each earlier version. So is that a running drill's last minutes are played as the first version would
+have, and that its switches then change only if a repair needs it, against the model and through
+crashes during the upgrade.
 
 **The total.** Proved: however far a drill is played, each minute adds exactly the customers who are
 dark in it, and no order or cancellation adds or removes any. Given the time, a running drill plays up

@@ -2,6 +2,7 @@
 // game is deterministic, so each request just plays the minutes since the drill was last saved.
 import server/store
 import ./game { Game, SavedGame }
+import ./network { SwitchId }
 import ./scenario { Title }
 
 pub type SecondsPerMinute = Int where 1 <= it <= 3600
@@ -15,19 +16,24 @@ spec fn RunningClock.shows(self, minute: Int, now: Moment) -> Bool {
 }
 
 // `clock` is none while the drill is paused. A drill `has_old_minutes` if it was left running under
-// the old rule of isolation, until the server has started and played them.
+// the old rule of isolation, until the server has started and played them. Until then, `old_blown`
+// has the switches that were saved as blown, since `game` may have opened them for a repair that
+// ends in those minutes.
 pub data Drill {
   title: Title,
   game: Game,
   clock: RunningClock? = none,
   has_old_minutes: Bool = false,
+  old_blown: Set<SwitchId>? = none,
 }
 
 pub Drill is store.Row {
   version = 2
   fn upgrade(take old: DrillV1) -> Drill {
     has_old_minutes = old.clock is not none
-    Drill { title: old.title, game: old.game.upgraded(), clock: old.clock, has_old_minutes }
+    old_blown = if has_old_minutes { some(old.game.blown()) } else { none }
+    game = old.game.upgraded()
+    Drill { title: old.title, game, clock: old.clock, has_old_minutes, old_blown }
   }
 }
 
@@ -41,11 +47,12 @@ pub fn Drill.pace(self) -> SecondsPerMinute? { @clock?.pace }
 
 // Whether the two drills differ only in breaks that are still hidden.
 pub spec fn Drill.looks_like(self, other: Drill) -> Bool {
-  Drill { title, game, clock, has_old_minutes } = other
+  Drill { title, game, clock, has_old_minutes, old_blown } = other
   @title == title
     and @game.looks_like(game)
     and @clock == clock
     and @has_old_minutes == has_old_minutes
+    and identical(@old_blown, old_blown)
 }
 
 // The minute that the clock shows, or the game's own if it's paused or further on.
@@ -83,8 +90,10 @@ pub fn Drill.catch_up(edit self, now: Moment) {
 pub fn Drill.play_old_minutes(edit self, now: Moment) {
   require @has_old_minutes
 
-  @game = @game.played_by_old_rule(@minute_due(now))
+  // There's no `old_blown` if an earlier version began this upgrade, and was stopped.
+  @game = @game.played_by_old_rule(@old_blown else @game.grid.blown, @minute_due(now))
   @has_old_minutes = false
+  @old_blown = none
 }
 
 // Runs the clock at that pace from now on, or pauses it if there's none.

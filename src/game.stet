@@ -6,7 +6,7 @@ import ./circuit { Hazard }
 import ./crew { Assignment, Crew, Job, Task, patrol_minutes, switching_minutes }
 import ./grid { Grid }
 import ./history { Command, History }
-import ./network { Name, PlaceId, Point }
+import ./network { Name, PlaceId, Point, SwitchId }
 import ./switchboard { Switchboard }
 
 const max_jobs = 2000

@@ -5,7 +5,6 @@ import ./debrief { debrief_of }
 import ./drill { Drill, RunningClock }
 import ./history { Given }
 import ./model { Model }
-import ./network { SwitchId }
 import ./random_game
 import ./sample {
   after_storm, church, church_farm, church_orchard, dock, farm, farm_dock, mill, mill_church,
@@ -176,10 +175,15 @@ fn expect_upgraded(game: Game, model: Model) {
   expect_same(game, if is_exposed(model) { Model { ..model, blown: Set() } } else { model })
 }
 
-// Returns whether the upgrade had to open the blown switches.
+// This is a drill whose upgrade an earlier version began. Returns whether finishing it had to open
+// the blown switches.
 fn expect_old_rule_agrees(game: Game, model: Model, minutes: Size) -> Bool {
+  clock = RunningClock { since: Moment.epoch(), minute: game.minute, pace: 1 }
+  var drill = Drill { title: "Storm", game, clock, has_old_minutes: true }
+  drill.play_old_minutes(Moment.from_seconds(minutes))
+
   expected = after_old_minutes(model, minutes)
-  expect_upgraded(game.played_by_old_rule(game.minute + minutes), expected)
+  expect_upgraded(drill.game, expected)
   is_exposed(expected)
 }
 
@@ -198,7 +202,7 @@ data FirstVersionDrill { title: Text, game: SavedGame, clock: RunningClock? }
 
 // What the first version would have saved, once it had played the game as far as `later`.
 fn saved_by_first_version(game: Game, later: Model, is_running: Bool) -> FirstVersionDrill {
-  var saved = game.played_by_old_rule(later.minute).stand_in()
+  var saved = game.played_by_old_rule(game.grid.blown, later.minute).stand_in()
   saved.grid = saved.grid.with_blown(later.blown)
   clock = RunningClock { since: Moment.epoch(), minute: later.minute, pace: 1 }
   FirstVersionDrill { title: "Storm", game: saved, clock: if is_running { clock } else { none } }
@@ -219,9 +223,9 @@ fn upgraded_after(saved: FirstVersionDrill, minutes: Size) -> Game {
 
 test "whenever a drill was saved, an upgrade changes a switch only for a repair that then needs it" {
   var seen = Set<(Bool, Bool)>()
-  for seed in 0..20 {
+  for seed in 0..60 {
     _ = random_game.play(u64(seed), (game, model) => {
-      at_save = after_old_minutes(model, 2 * seed)
+      at_save = after_old_minutes(model, seed)
       downtime = game.minute % 45
       at_upgrade = after_old_minutes(at_save, downtime)
       for (is_running, expected) in [(false, at_save), (true, at_upgrade)] {

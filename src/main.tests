@@ -5,8 +5,8 @@ import unicode
 import server/access_test { Customer }
 import server/request_search
 import server/scenarios {
-  Reply, TestClient, anonymous, as_user, day, kill, power_loss, set_disk_fault, start, wait,
-  write_file,
+  Reply, TestClient, anonymous, as_user, becomes_true, day, kill, move_clock, power_loss,
+  set_disk_fault, start, wait, write_file,
 }
 import server/two_worlds
 import ./network { Point }
@@ -778,6 +778,23 @@ test "a repair that's under way behind an open switch opens no other" with scena
     drill = old_drill("both crews")
     expect drill.board().int_at("minute") == 68 and n5_and_s3(drill.board()) == "blown open"
     expect reports_of(drill.skip_to(100), "Blue").last() == "96 repair Birch Heights: done"
+  })
+}
+
+test "whatever fails during an upgrade, it opens only the switches that a repair needs"
+    with scenarios {
+  set_time_limit(120s)
+  scenarios.run(main, autostart: false, () => {
+    for (name, contents) in old_repairs { write_file("data/{name}", contents) }
+    move_clock(18m)
+    simulate(() => {
+      start([])
+      wait(1s)
+    })
+
+    expect becomes_true(60s, () => anonymous().get("/healthz").end is :status(200))
+    expect n5_and_s3(old_drill("running from 50").board()) == "blown blown"
+    expect n5_and_s3(old_drill("running from 21").board()) == "open open"
   })
 }
 

@@ -23,6 +23,8 @@ pub type SavedGame {
 
 pub SavedGame is store.Row
 
+pub fn SavedGame.blown(self) -> Set<SwitchId> { @grid.blown }
+
 // A reader can't test a Game's claim about every path, so each is read back by way of `upgraded`,
 // which is proved to meet it. That changes nothing in a game that this version saved.
 pub Game is StandIn {
@@ -50,10 +52,11 @@ pub fn SavedGame.upgraded(take self) -> Game {
   Game { grid: safe_grid, crews, calls, reports, minute, dark_minutes, job_count, history }
 }
 
-// The game as the old rule would have left it by that minute, and then upgraded. The two rules
-// agree while no switch is marked as blown, so this keeps those marks aside as the crews act.
-pub fn Game.played_by_old_rule(self, minute: Size) -> Game {
-  var game = copy self, blown = copy @grid.blown
+// The game as the old rule would have left it by that minute, starting with those switches blown,
+// and then upgraded. The two rules agree while no switch is marked as blown, so this keeps the
+// marks aside as the crews act.
+pub fn Game.played_by_old_rule(self, old_blown: Set<SwitchId>, minute: Size) -> Game {
+  var game = copy self, blown = copy old_blown
   while game.minute < minute and not game.grid.is_restored() {
     next_due = game.crews.filter_map(crew => crew.current?.until).min() else minute
     game.wait_until(min(next_due, minute))
