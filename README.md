@@ -183,8 +183,17 @@ Hill's 30-minute break at minute 22, and has been given the other three jobs:
 `:name` is the name that the member joined with, in either letter case. Percent-encode it, as in
 `/players/Bo%20%40%20Depot` for `Bo @ Depot`, though an `@` may also be sent as it is.
 
-An error has a code in `error`, a `message`, and often the `field` at fault. A write that repeats an
-`Idempotency-Key` header gets the first reply.
+An error has a code in `error`, a `message`, and often the `field` at fault.
+
+**Repeating a write.** A write to `/drills`, or to any route under it, may have an `Idempotency-Key`
+header. If it was carried out, then for 24 hours a repeat gets the first reply and does nothing more,
+even after a restart. The same member has to send it, with the same key, method, path and body.
+
+- A write that was refused isn't remembered. Its repeat runs again, and may be carried out.
+- After the 24 hours, a repeat counts as a new request.
+- A different request with a key that's still remembered gets 409 `key_reused`.
+- The account routes don't give the first reply again. Once one has succeeded, a repeated `/join` gets
+  409 `taken`, a repeated `/login` gets a new token, and a repeated `/logout` or `DELETE /me` gets 401.
 
 ## What's proved, and what's only tested
 
