@@ -155,6 +155,11 @@ Hill's 30-minute break at minute 22, and has been given the other three jobs:
   `repaired`, that job and all those behind it have no `ends_at`, and the crew has no `free_at`.
 - Once the drill is over, both fields are left out everywhere.
 
+**Jobs can run out.** A drill takes 2,000 over its life. All of its players share them, and canceled
+jobs count. After that, every order gets 409 `too_many_jobs`, even the trainer's. A rematch counts the
+jobs that were ordered before its `from_minute`, so the way out is a rematch from before those orders:
+from the minute in which the first of them was given, or an earlier one.
+
 **The drill ends** when every break is repaired and every customer has power. Its score is
 `dark_minutes`, and lower is better.
 
