@@ -19,6 +19,10 @@ someone could join under another person's, as they could under their name.
 A running drill follows the machine's clock. If that's set back, the drill's board goes back with it,
 though never past the last change.
 
+**A running drill can't be paused while the disk is full.** The pause gets 507, as an order does, and
+the drill runs on, so its total keeps growing. Once there's room, a rematch goes back to the minute
+that you wanted.
+
 **Upgrading from when a blown fuse counted as isolation.** Old drills open with their minute and
 total. The first start plays each running drill up to that moment by the old rule, downtime included,
 and saves it, so it needs a disk that it can write to. If a repair is then under way behind only a
