@@ -9,40 +9,11 @@ import server/scenarios {
   set_disk_fault, start, wait, write_file,
 }
 import server/two_worlds
-import ./network { Point }
-import ./scenario { NewBreak, NewCrew, NewSection, NewSource, NewSwitch, Scenario }
-
-fn with_server(scenario: fn()) { scenarios.run(main, scenario) }
-
-fn send_login(path: Str, name: Str) -> Reply {
-  encoded = name.percent_encode()
-  anonymous().post(path, "name={encoded}&password={encoded}+password", :form)
-}
-
-fn sign_up(name: Str) -> TestClient { as_user(name).with_login(send_login("/join", name)) }
-fn log_in(name: Str) -> TestClient { as_user(name).with_login(send_login("/login", name)) }
-
-// North feeds Mill and then Farm, which is broken. South has a spare connection to Farm.
-fn hamlet(title: Str = "Storm") -> Text {
-  (west, middle, east) = (Point { x: 0, y: 0 }, Point { x: 2, y: 0 }, Point { x: 4, y: 0 })
-  json.encode(Scenario {
-    title,
-    sources: [
-      NewSource { name: "North", at: west, capacity_kw: 500 },
-      NewSource { name: "South", at: east, capacity_kw: 50 },
-    ],
-    sections: [
-      NewSection { name: "Mill", at: middle, customers: 100, demand_kw: 200, capacity_kw: 500 },
-      NewSection { name: "Farm", at: east, customers: 20, demand_kw: 40, capacity_kw: 500 },
-    ],
-    switches: [
-      NewSwitch { name: "A", from: "North", to: "Mill" },
-      NewSwitch { name: "B", from: "Mill", to: "Farm" },
-      NewSwitch { name: "C", from: "South", to: "Farm", kind: :spare },
-    ],
-    crews: [NewCrew { name: "Red", at: west }, NewCrew { name: "Blue", at: west }],
-    breaks: [NewBreak { section: "Farm", repair_minutes: 60 }],
-  })
+import ./scenes/helpers {
+  Team, TestDrill, as_dispatcher, as_red_leader, expect_restored, frostford_drill, frostford_json,
+  hamlet, is_held, item_with, log_in, new_team, order, path_of, players_of, position_of,
+  reds_four_jobs, refused_behind_n5, repair_without_opening, reports_of, rows_of, school_hill_drill,
+  send_login, sign_up, with_a_canceled_repair, with_server,
 }
 
 fn post_drill(client: TestClient, key: Int) -> Reply {
@@ -61,20 +32,6 @@ test "whatever fails, a retry gets the drill that was acknowledged" with scenari
 
     expect ann.get("/drills").int_at("drills.size") == 2
   })
-}
-
-// A drill on the hamlet, with a person in each role. The leader has the Red crew.
-data Team { path: Text, trainer: TestClient, dispatcher: TestClient, leader: TestClient }
-
-const as_dispatcher = `{"role":"dispatcher"}`
-const as_red_leader = `{"role":"crew_leader","crews":["Red"]}`
-
-fn new_team(name: Str = "ann", mill: Str = "Mill") -> Team {
-  (trainer, dispatcher, leader) = (sign_up(name), sign_up("{name}_desk"), sign_up("{name}_red"))
-  path = "/drills/{trainer.post("/drills", hamlet(name).replace("Mill", mill)).text_at("id")}"
-  expect trainer.put("{path}/players/{name}_desk", as_dispatcher).status() == 204
-  expect trainer.put("{path}/players/{name}_red", as_red_leader).status() == 204
-  Team { path, trainer, dispatcher, leader }
 }
 
 test "the trainer chooses the players, and a player may leave" with scenarios {
@@ -137,22 +94,15 @@ test "a player can't tell apart two breaks that cause the same outage and calls"
   with_server(() => {
     (ann, bo) = (sign_up("ann"), sign_up("bo"))
     boards = [`"Farm","repair_minutes":60`, `"Mill","repair_minutes":7`].map(hidden => {
-      id = ann.post("/drills", hamlet().replace(`"Farm","repair_minutes":60`, hidden)).text_at("id")
-      expect ann.get("/drills/{id}/breaks").contains(hidden)
-      expect ann.put("/drills/{id}/players/bo", as_dispatcher).status() == 204
-      expect ann.post("/drills/{id}/skip", `{"minutes":90}`).status() == 204
-      bo.get("/drills/{id}")
+      drill = TestDrill(ann, hamlet().replace(`"Farm","repair_minutes":60`, hidden))
+      expect drill.breaks().contains(hidden)
+      drill.seat("bo", as_dispatcher)
+      _ = drill.skip_to(90)
+      bo.get(drill.path)
     })
 
     expect boards[0].status() == 200 and boards[0].body == boards[1].body
   })
-}
-
-fn order(client: TestClient, path: Str, crew: Str, task: Str, target: Str) -> Reply {
-  client.post(
-    "{path}/jobs",
-    json.object().put("crew", crew).put("task", task).put("target", target).finish(),
-  )
 }
 
 test "a team restores the hamlet, through a crash in the middle of the repair" with scenarios {
@@ -355,13 +305,13 @@ test "no write takes back what a visit has shown" with scenarios {
 test "a save that's stuck holds up visits to its own drill, and no other" with scenarios {
   with_server(() => {
     Team { path, trainer, dispatcher, .. } = new_team()
-    other = trainer.post("/drills", hamlet()).text_at("id")
+    other = TestDrill(trainer, hamlet())
     set_disk_fault(:slow(15s))
     (skipped, visits) = tasks.all(
       () => trainer.post("{path}/skip", `{"minutes":1}`),
       () => {
         _ = tasks.sleep(100ms)
-        [trainer.get("/drills/{other}").status(), dispatcher.get(path).status()]
+        [other.board().status(), dispatcher.get(path).status()]
       },
     )
 
@@ -423,9 +373,7 @@ test "nobody else can tell that Ann has a drill" with scenarios {
     created =
       worlds.secretly(owner: ann, outsiders: [bo, anonymous()], () => ann.post("/drills", hamlet()))
 
-    for outsider in [bo, anonymous()] {
-      _ = outsider.delete("/drills/{created.text_at("id")}/players/ann")
-    }
+    for outsider in [bo, anonymous()] { _ = outsider.delete("{path_of(created)}/players/ann") }
   })
 }
 
@@ -459,7 +407,7 @@ test "no reply tells a player where a break is before a patrol does" with scenar
       () => trainer.post("/drills", elsewhere),
     )
 
-    path = "/drills/{created.text_at("id")}"
+    path = path_of(created)
     expect trainer.put("{path}/players/bo", as_dispatcher).status() == 204
     expect trainer.put("{path}/players/cy", as_red_leader).status() == 204
     order_and_cancel_every_job(Team { path, trainer, dispatcher, leader })
@@ -488,76 +436,11 @@ test "an old session needs the password to delete the account" with scenarios {
 
 // ## A blown fuse is not isolation
 
-const frostford_json: [u8] = embed "../towns/frostford.json"
-
-// A paused drill on Frostford, which Ann plays by herself.
-data Frostford { ann: TestClient, path: Text }
-
-fn Frostford.new(breaks: [(Str, Int)]) -> Frostford {
-  var town = json.decode<Scenario>(frostford_json) catch e { panic("{e}") }
-  town.random_breaks = 0
-  town.breaks = breaks.map(((section, repair_minutes)) => NewBreak { section, repair_minutes })
-  ann = sign_up("ann")
-  Frostford { ann, path: "/drills/{ann.post("/drills", json.encode(town)).text_at("id")}" }
-}
-
-// Each job is a task and its target, as in "open N5".
-fn Frostford.order(self, crew: Str, jobs: [Str]) {
-  for job in jobs {
-    (task, target) = job.cut(' ')
-    expect order(@ann, @path, crew, task, target else "").status() == 201
-  }
-}
-
-// Skips to that minute, and returns the board.
-fn Frostford.skip_to(self, minute: Int) -> Reply {
-  minutes = minute - @ann.get(@path).int_at("minute")
-  expect @ann.post("{@path}/skip", json.object().put("minutes", minutes).finish()).status() == 204
-  @ann.get(@path)
-}
-
-// Each of that crew's reports, as in "65 close N4: held Hospital".
-fn reports_of(board: Reply, crew: Str) -> List<Text> {
-  reports = List.filled_by(board.int_at("reports.size"), i => "reports.{i}")
-  reports.filter(report => board.text_at("{report}.crew") == crew).map(report => {
-    field = ["minute", "job.task", "job.target"].map(name => board.json_at("{report}.{name}"))
-    "{field.join(" ").replace(`"`, "")}: {ending_of(board, report)}"
-  })
-}
-
-fn ending_of(board: Reply, report: Str) -> Text {
-  outcome = board.text_at("{report}.outcome")
-  if outcome != "refused" { return outcome }
-  reason = board.text_at("{report}.refusal.reason")
-  if reason == "held" { "held {board.text_at("{report}.refusal.place")}" } else { reason }
-}
-
-fn position_of(board: Reply, switch: Str) -> Text {
-  switches = List.filled_by(board.int_at("switches.size"), i => "switches.{i}")
-  found = switches.first_where(it => board.text_at("{it}.name") == switch) else panic("no switch")
-  board.text_at("{found}.position")
-}
-
-fn is_held(board: Reply) -> Bool { board.contains(`"held_by":"Red"`) }
-
-fn expect_restored(board: Reply, minute: Int, dark_minutes: Int) {
-  expect board.json_at("is_restored") == "true"
-  expect board.int_at("minute") == minute and board.int_at("dark_minutes") == dark_minutes
-}
-
-const repair_without_opening: [Str] = ["patrol School Hill", "repair School Hill", "close N5"]
-
-const refused_behind_n5: List<Text> = [
-  "22 patrol School Hill: found_break",
-  "23 repair School Hill: not_isolated",
-  "23 close N5: dropped",
-]
-
 const repair_hospital: [Str] = ["open N4", "patrol Hospital", "repair Hospital"]
 
 test "a repair doesn't begin behind a blown fuse" with scenarios {
   with_server(() => {
-    drill = Frostford([("School Hill", 30)])
+    drill = school_hill_drill()
     drill.order("Red", repair_without_opening)
     board = drill.skip_to(100)
     expect reports_of(board, "Red") == refused_behind_n5 and position_of(board, "N5") == "blown"
@@ -566,8 +449,8 @@ test "a repair doesn't begin behind a blown fuse" with scenarios {
 
 test "patrol, open, repair and close restores the town" with scenarios {
   with_server(() => {
-    drill = Frostford([("School Hill", 30)])
-    drill.order("Red", ["patrol School Hill", "open N5", "repair School Hill", "close N5"])
+    drill = school_hill_drill()
+    drill.order("Red", reds_four_jobs)
     expect [34, 35, 64, 65].map(minute => is_held(drill.skip_to(minute)))
       == [false, true, true, false]
     expect_restored(drill.skip_to(100), 74, 5328)
@@ -576,7 +459,7 @@ test "patrol, open, repair and close restores the town" with scenarios {
 
 test "the last open switch before a held section won't close, though it's dark" with scenarios {
   with_server(() => {
-    drill = Frostford([("Hospital", 90)])
+    drill = frostford_drill([("Hospital", 90)])
     drill.order("Red", repair_hospital)
     expect [31, 32, 40].map(minute => is_held(drill.skip_to(minute))) == [false, true, true]
 
@@ -590,7 +473,7 @@ test "the last open switch before a held section won't close, though it's dark" 
 
 test "a blown switch may close while an open one guards the held section" with scenarios {
   with_server(() => {
-    drill = Frostford([("Hospital", 90)])
+    drill = frostford_drill([("Hospital", 90)])
     drill.order("Red", repair_hospital)
     _ = drill.skip_to(40)
     drill.order("Blue", ["close N1"])
@@ -603,7 +486,7 @@ test "a blown switch may close while an open one guards the held section" with s
 
 test "either of two open switches may close, but not both" with scenarios {
   with_server(() => {
-    drill = Frostford([("Hospital", 90)])
+    drill = frostford_drill([("Hospital", 90)])
     drill.order("Red", ["open N3"])
     drill.order("Red", repair_hospital)
     expect [37, 38, 40].map(minute => is_held(drill.skip_to(minute))) == [false, true, true]
@@ -616,7 +499,7 @@ test "either of two open switches may close, but not both" with scenarios {
 
 test "a repair needs an open switch on the path to each source" with scenarios {
   with_server(() => {
-    drill = Frostford([("Hospital", 90), ("Cannery Row", 30)])
+    drill = frostford_drill([("Hospital", 90), ("Cannery Row", 30)])
     drill.order("Red", repair_hospital)
     drill.order("Blue", ["close T1"])
     board = drill.skip_to(100)
@@ -628,7 +511,7 @@ test "a repair needs an open switch on the path to each source" with scenarios {
 
 test "a spare won't join a held section to another source's blown switch" with scenarios {
   with_server(() => {
-    drill = Frostford([("Hospital", 90), ("Cannery Row", 30)])
+    drill = frostford_drill([("Hospital", 90), ("Cannery Row", 30)])
     drill.order("Red", repair_hospital)
     expect [31, 32, 40].map(minute => is_held(drill.skip_to(minute))) == [false, true, true]
 
@@ -655,19 +538,17 @@ fn with_data(files: [(Str, [u8])], age: Duration, scenario: fn()) {
   })
 }
 
-fn old_drill(title: Str) -> Frostford {
+fn old_drill(title: Str) -> TestDrill {
   ann = log_in("ann")
-  list = ann.get("/drills")
-  drills = List.filled_by(list.int_at("drills.size"), i => "drills.{i}")
-  found = drills.first_where(it => list.text_at("{it}.title") == title) else panic("no such drill")
-  Frostford { ann, path: "/drills/{list.text_at("{found}.id")}" }
+  listed = item_with(ann.get("/drills"), "drills", "title", title)
+  TestDrill { trainer: ann, path: path_of(listed) }
 }
 
 // Red had the jobs of `repair_without_opening`, and was paused at minute 25.
 test "an old repair behind a blown fuse goes on to its end, and is protected" with scenarios {
   with_old_data(() => {
     drill = old_drill("behind blown")
-    board = drill.ann.get(drill.path)
+    board = drill.board()
     expect board.int_at("minute") == 25 and board.int_at("dark_minutes") == 1800
     expect is_held(board) and position_of(board, "N5") == "open"
 
@@ -696,19 +577,19 @@ test "other old drills keep their blown switches, and follow the new rule" with 
 test "an old running drill keeps the repair that it began after its last save" with scenarios {
   with_old_data(25m + 30s, () => {
     drill = old_drill("running")
-    board = drill.ann.get(drill.path)
+    board = drill.board()
     expect board.int_at("minute") == 25 and board.int_at("dark_minutes") == 1800
     expect is_held(board) and position_of(board, "N5") == "open"
 
     wait(1h)
-    expect_restored(drill.ann.get(drill.path), 62, 4464)
+    expect_restored(drill.board(), 62, 4464)
   })
 }
 
 test "an old running drill keeps the score that it ended with" with scenarios {
   with_old_data(day, () => {
     drill = old_drill("running")
-    expect_restored(drill.ann.get(drill.path), 62, 4464)
+    expect_restored(drill.board(), 62, 4464)
   })
 }
 
@@ -718,7 +599,7 @@ test "the old rule ends at the first start, however often the server restarts" w
     wait(1h)
     start([])
     drill = old_drill("running")
-    board = drill.ann.get(drill.path)
+    board = drill.board()
     expect reports_of(board, "Red") == refused_behind_n5 and position_of(board, "N5") == "blown"
   })
 }
@@ -811,7 +692,7 @@ test "a drill that has already been upgraded stays as it is" with scenarios {
 // The second version saved this folder, in the same way.
 const old_data_2 = embed "../test/old_data_2/"
 
-fn expect_no_history(drill: Frostford) {
+fn expect_no_history(drill: TestDrill) {
   for reply in [drill.debrief(), drill.ask_for_rematch(`{}`)] {
     expect reply.status() == 409 and reply.text_at("error") == "no_history"
   }
@@ -832,7 +713,7 @@ test "the first version's drills have no history, even once they've played on" w
 test "a drill that the second version paused at minute 40 plays on" with scenarios {
   with_data(old_data_2, 1s, () => {
     drill = old_drill("paused")
-    board = drill.ann.get(drill.path)
+    board = drill.board()
     expect board.int_at("minute") == 40 and board.int_at("dark_minutes") == 2880
     expect_no_history(drill)
     expect_restored(drill.skip_to(100), 74, 5328)
@@ -843,28 +724,12 @@ test "a drill that the second version paused at minute 40 plays on" with scenari
 test "a drill that the second version left running isn't played by the old rule" with scenarios {
   with_data(old_data_2, 25m + 30s, () => {
     drill = old_drill("running")
-    board = drill.ann.get(drill.path)
+    board = drill.board()
     expect board.int_at("minute") == 25 and reports_of(board, "Red") == refused_behind_n5
   })
 }
 
 // ## The debrief
-
-const reds_four_jobs: [Str] = ["patrol School Hill", "open N5", "repair School Hill", "close N5"]
-
-fn Frostford.debrief(self) -> Reply { @ann.get("{@path}/debrief") }
-
-fn Frostford.debrief_at(self, minute: Int) -> Reply {
-  _ = @skip_to(minute)
-  @debrief()
-}
-
-// Those fields of each item in one of a debrief's lists, as in "Red 24 50 0".
-fn rows_of(debrief: Reply, list: Str, fields: [Str]) -> List<Text> {
-  List.filled_by(debrief.int_at("{list}.size"), i => {
-    fields.map(field => debrief.json_at("{list}.{i}.{field}")).join(" ").replace(`"`, "")
-  })
-}
 
 fn curve_of(debrief: Reply) -> List<Text> {
   rows_of(debrief, "curve", ["minute", "dark_customers"])
@@ -882,7 +747,7 @@ fn crews_of(debrief: Reply) -> List<Text> {
 
 test "a debrief shows where the total came from" with scenarios {
   with_server(() => {
-    drill = Frostford([("School Hill", 30)])
+    drill = school_hill_drill()
     expect curve_of(drill.debrief()) == ["0 72"] and outages_of(drill.debrief()) == []
 
     drill.order("Red", reds_four_jobs)
@@ -899,7 +764,7 @@ test "a debrief shows where the total came from" with scenarios {
 test "a debrief lists only the breaks that a patrol has found, even for the trainer"
     with scenarios {
   with_server(() => {
-    drill = Frostford([("School Hill", 30), ("Quarry Road", 45)])
+    drill = frostford_drill([("School Hill", 30), ("Quarry Road", 45)])
     drill.order("Red", reds_four_jobs)
     early = drill.debrief_at(21)
     expect early.json_at("breaks") == "[]" and crews_of(early)[0] == "Red 12 9 0 0 0"
@@ -913,16 +778,6 @@ test "a debrief lists only the breaks that a patrol has found, even for the trai
   })
 }
 
-// Blue's repair is refused at minute 2, and Red's is canceled at 45.
-fn with_a_canceled_repair() -> Frostford {
-  drill = Frostford([("School Hill", 30)])
-  drill.order("Red", reds_four_jobs)
-  drill.order("Blue", ["repair Ferry Dock"])
-  expect reports_of(drill.skip_to(45), "Blue") == ["2 repair Ferry Dock: not_isolated"]
-  expect drill.ann.delete("{drill.path}/jobs/3").status() == 204
-  drill
-}
-
 test "a crew's time counts even if the job is canceled or refused" with scenarios {
   with_server(() => {
     expect crews_of(with_a_canceled_repair().debrief_at(60))
@@ -932,7 +787,7 @@ test "a crew's time counts even if the job is canceled or refused" with scenario
 
 test "power that comes and goes within a minute doesn't end an outage" with scenarios {
   with_server(() => {
-    drill = Frostford([("School Hill", 30)])
+    drill = school_hill_drill()
     for crew in ["Red", "Blue"] { drill.order(crew, ["open N7"]) }
     for (minute, job) in [(23, "close N7"), (40, "close N7"), (50, "open N7")] {
       _ = drill.skip_to(minute)
@@ -965,22 +820,6 @@ test "every player gets a running drill's debrief, as up to date as its board" w
 
 // ## The rematch
 
-fn Frostford.board(self) -> Reply { @ann.get(@path) }
-
-fn Frostford.ask_for_rematch(self, body: Str) -> Reply { @ann.post("{@path}/rematch", body) }
-
-fn Frostford.rematch(self, body: Str) -> Frostford {
-  reply = @ask_for_rematch(body)
-  expect reply.status() == 201
-  Frostford { ann: @ann, path: "/drills/{reply.text_at("id")}" }
-}
-
-fn Frostford.rematch_from(self, minute: Int) -> Frostford {
-  @rematch(json.object().put("from_minute", minute).finish())
-}
-
-fn Frostford.shown(self) -> Text { "{@board().body} {@debrief().body}" }
-
 test "a rematch begins before the cancellations of its own minute" with scenarios {
   with_server(() => {
     original = with_a_canceled_repair()
@@ -998,14 +837,14 @@ test "a rematch begins before the cancellations of its own minute" with scenario
 
 test "a rematch plays on by itself, and has rematches from before it began" with scenarios {
   with_server(() => {
-    original = Frostford([("School Hill", 30)])
+    original = school_hill_drill()
     original.order("Red", reds_four_jobs)
     expect_restored(original.skip_to(100), 74, 5328)
     ending = original.shown()
 
     second = original.rematch_from(35)
     expect second.board().int_at("dark_minutes") == 2520 and is_held(second.board())
-    expect order(second.ann, second.path, "Blue", "close", "N5").int_at("id") == 5
+    expect order(second.trainer, second.path, "Blue", "close", "N5").int_at("id") == 5
     end = second.skip_to(100)
     expect reports_of(end, "Blue") == ["64 close N5: held School Hill"]
     expect_restored(end, 74, 5328)
@@ -1015,14 +854,14 @@ test "a rematch plays on by itself, and has rematches from before it began" with
     expect third.board().text_at("sections.2.finding") == "unknown"
     expect third.debrief().json_at("breaks") == "[]"
 
-    expect second.ann.delete(second.path).status() == 204
+    expect second.trainer.delete(second.path).status() == 204
     expect original.shown() == ending and original.rematch_from(74).shown() == ending
   })
 }
 
 test "a rematch's body is refused with the field at fault" with scenarios {
   with_server(() => {
-    original = Frostford([("School Hill", 30)])
+    original = school_hill_drill()
     original.order("Red", reds_four_jobs)
     _ = original.skip_to(100)
     for (field, values) in [
@@ -1035,31 +874,29 @@ test "a rematch's body is refused with the field at fault" with scenarios {
       }
     }
 
-    expect original.ann.get("/drills").int_at("drills.size") == 1
+    expect original.trainer.get("/drills").int_at("drills.size") == 1
   })
 }
 
 test "a rematch has the same random breaks, and outlives the original" with scenarios {
   with_server(() => {
-    ann = sign_up("ann")
-    id = ann.post("/drills", frostford_json.utf8_lossy()).text_at("id")
-    original = Frostford { ann, path: "/drills/{id}" }
-    (untouched, storm) = (original.shown(), ann.get("{original.path}/breaks"))
+    original = TestDrill(sign_up("ann"), frostford_json.utf8_lossy())
+    (untouched, storm) = (original.shown(), original.breaks())
     expect storm.int_at("breaks.size") == 3
 
     // With these open, every section is isolated.
     broken = storm.text_at("breaks.0.section")
     original.order("Red", ["open N1", "open S1", "patrol {broken}", "repair {broken}"])
     _ = original.skip_to(300)
-    expect ann.get("{original.path}/breaks").int_at("breaks.size") == 2
+    expect original.breaks().int_at("breaks.size") == 2
 
     again = original.rematch(`{}`)
-    expect again.shown() == untouched and ann.get("{again.path}/breaks").body == storm.body
+    expect again.shown() == untouched and again.breaks().body == storm.body
 
-    expect ann.delete(original.path).status() == 204
+    expect original.trainer.delete(original.path).status() == 204
     power_loss()
     start([])
-    expect again.shown() == untouched and ann.get("{again.path}/breaks").body == storm.body
+    expect again.shown() == untouched and again.breaks().body == storm.body
     expect again.rematch(`{}`).shown() == untouched
   })
 }
@@ -1067,9 +904,9 @@ test "a rematch has the same random breaks, and outlives the original" with scen
 test "a running drill's rematch is paused, and may begin at a minute that was never saved"
     with scenarios {
   with_server(() => {
-    original = Frostford([("School Hill", 30)])
+    original = school_hill_drill()
     original.order("Red", reds_four_jobs)
-    expect original.ann.put("{original.path}/clock", `{"seconds_per_minute":60}`).status() == 204
+    original.run_clock()
     wait(35m + 30s)
     expect original.ask_for_rematch(`{"from_minute":36}`).status() == 400
     again = original.rematch_from(35)
@@ -1084,7 +921,7 @@ test "a running drill's rematch is paused, and may begin at a minute that was ne
 
 test "a rematch counts toward the trainer's 100 drills" with scenarios {
   with_server(() => {
-    original = Frostford([("School Hill", 30)])
+    original = school_hill_drill()
     for _ in 1..100 { _ = original.rematch(`{}`) }
     expect original.ask_for_rematch(`{}`).status() == 409
   })
@@ -1092,7 +929,7 @@ test "a rematch counts toward the trainer's 100 drills" with scenarios {
 
 test "a repeated request gets the same rematch, even once the original is gone" with scenarios {
   with_server(() => {
-    Frostford { ann, path } = Frostford([("School Hill", 30)])
+    TestDrill { trainer: ann, path } = school_hill_drill()
     keyed = ann.with_header("idempotency-key", "once")
     first = keyed.post("{path}/rematch", `{}`)
     expect ann.delete(path).status() == 204
@@ -1104,15 +941,15 @@ test "a repeated request gets the same rematch, even once the original is gone" 
 
 test "a rematch seats only its trainer, unless it keeps the players" with scenarios {
   with_server(() => {
-    original = Frostford([("School Hill", 30)])
-    (ann, bo, cy) = (original.ann, sign_up("bo"), sign_up("cy"))
-    expect ann.put("{original.path}/players/bo", as_red_leader).status() == 204
+    original = school_hill_drill()
+    (ann, bo, cy) = (original.trainer, sign_up("bo"), sign_up("cy"))
+    original.seat("bo", as_red_leader)
     expect [bo, cy].map(it => it.get("{original.path}/debrief").status()) == [200, 404]
     expect [bo, cy].map(it => it.post("{original.path}/rematch", `{}`).status()) == [403, 404]
 
     alone = original.rematch(`{}`)
     expect bo.get(alone.path).status() == 404 and bo.get("{alone.path}/debrief").status() == 404
-    expect ann.put("{alone.path}/players/cy", as_dispatcher).status() == 204
+    alone.seat("cy", as_dispatcher)
     expect cy.get(original.path).status() == 404
 
     second = original.rematch(`{"keep_players": true, "title": "Second try"}`)
@@ -1141,9 +978,7 @@ test "rematches are whole or refused while the original is played and deleted" w
     }))
 
     made = replies[..2].filter(reply => reply.status() != 404)
-    for reply in made {
-      expect leader.get("/drills/{reply.text_at("id")}").body == board
-    }
+    for reply in made { expect leader.get(path_of(reply)).body == board }
 
     expect dispatcher.get("/drills").int_at("drills.size") == made.size
   })
@@ -1175,20 +1010,20 @@ fn times_of(board: Reply) -> List<Text> {
 test "the board shows when each job should end, and a cancellation moves the rest up"
     with scenarios {
   with_server(() => {
-    drill = Frostford([("School Hill", 30)])
+    drill = school_hill_drill()
     drill.order("Red", ["patrol School Hill", "open N5", "patrol Quarry Road"])
     expect times_of(drill.board()) == ["Red: until 12, ends 22 31 49, free 49", "Blue: free 0"]
     expect times_of(drill.skip_to(15)) == ["Red: until 22, ends 22 31 49, free 49", "Blue: free 15"]
 
-    expect drill.ann.delete("{drill.path}/jobs/2").status() == 204
+    drill.cancel(2)
     expect times_of(drill.board())[0] == "Red: until 22, ends 22 37, free 37"
     expect reports_of(drill.skip_to(50), "Red").last() == "37 patrol Quarry Road: found_nothing"
   })
 }
 
 // At minute 22, Red has found the break, and is told to open N5, repair it and close N5.
-fn with_a_planned_repair() -> Frostford {
-  drill = Frostford([("School Hill", 30)])
+fn with_a_planned_repair() -> TestDrill {
+  drill = school_hill_drill()
   drill.order("Red", ["patrol School Hill"])
   expect reports_of(drill.skip_to(22), "Red") == ["22 patrol School Hill: found_break"]
   drill.order("Red", ["open N5", "repair School Hill", "close N5"])
@@ -1213,7 +1048,7 @@ test "the times don't foresee a refusal" with scenarios {
   with_server(() => {
     drill = with_a_planned_repair()
     _ = drill.skip_to(24)
-    expect drill.ann.delete("{drill.path}/jobs/2").status() == 204
+    drill.cancel(2)
     expect times_of(drill.board())[0] == "Red: until 25, ends 55 64, free 64"
 
     board = drill.skip_to(25)
@@ -1225,7 +1060,7 @@ test "the times don't foresee a refusal" with scenarios {
 
 test "a repair of a clear section has no time, and nor has any job behind it" with scenarios {
   with_server(() => {
-    drill = Frostford([("School Hill", 30)])
+    drill = school_hill_drill()
     drill.order("Blue", ["patrol Ferry Dock"])
     expect reports_of(drill.skip_to(12), "Blue") == ["12 patrol Ferry Dock: found_nothing"]
     drill.order("Blue", ["open N7", "repair Ferry Dock", "patrol Lighthouse"])
@@ -1240,7 +1075,7 @@ test "a repair of a clear section has no time, and nor has any job behind it" wi
 
 test "a repair has no time until its break is found, even for the trainer" with scenarios {
   with_server(() => {
-    drill = Frostford([("School Hill", 30)])
+    drill = school_hill_drill()
     drill.order("Red", reds_four_jobs)
     expect times_of(drill.skip_to(21))[0] == "Red: until 22, ends 22 31 - -, free -"
     hidden = times_of(drill.board())
@@ -1276,16 +1111,16 @@ test "every role sees a rematch's times, also after a restart" with scenarios {
   with_server(() => {
     original = with_a_planned_repair()
     expect_restored(original.skip_to(100), 74, 5328)
-    Frostford { ann, path } = original.rematch_from(40)
-    (bo, cy) = (sign_up("bo"), sign_up("cy"))
-    expect ann.put("{path}/players/bo", as_dispatcher).status() == 204
-    expect ann.put("{path}/players/cy", as_red_leader.replace("Red", "Blue")).status() == 204
+    rematch = original.rematch_from(40)
+    players = [rematch.trainer, sign_up("bo"), sign_up("cy")]
+    rematch.seat("bo", as_dispatcher)
+    rematch.seat("cy", as_red_leader.replace("Red", "Blue"))
 
     times: List<Text> = ["Red: until 65, ends 65 74, free 74", "Blue: free 40"]
-    for player in [ann, bo, cy] { expect times_of(player.get(path)) == times }
+    for player in players { expect times_of(player.get(rematch.path)) == times }
     kill()
     start([])
-    for player in [ann, bo, cy] { expect times_of(player.get(path)) == times }
+    for player in players { expect times_of(player.get(rematch.path)) == times }
   })
 }
 
@@ -1307,16 +1142,9 @@ test "the second version's drills show their times as their clocks run" with sce
 
 // ## Members' names
 
-// Each person in the drill, as in "bo dispatcher".
-fn players_of(client: TestClient, path: Str) -> List<Text> {
-  list = client.get("{path}/players")
-  players = List.filled_by(list.int_at("players.size"), i => "players.{i}")
-  players.map(it => "{list.text_at("{it}.name")} {list.text_at("{it}.role")}").sorted()
-}
-
 test "a member who's named by an address is seated, given a new role and removed" with scenarios {
   with_server(() => {
-    Frostford { ann, path } = Frostford([("School Hill", 30), ("Birch Heights", 30)])
+    TestDrill { trainer: ann, path } = frostford_drill([("School Hill", 30), ("Birch Heights", 30)])
     (member, namesake) = (sign_up("bo@example.com"), sign_up("bo"))
     expect ann.put("{path}/players/bo@example.com", as_dispatcher).status() == 204
     for _ in 0..2 {
@@ -1341,14 +1169,13 @@ test "an earlier member who's named by an address is seated, kept by a rematch a
   name = each("bo@north", "Bo @ Depot")
   with_data(old_data_3, 20m, () => {
     (ann, member) = (log_in("ann"), log_in(name))
-    original = Frostford { ann, path: "/drills/{ann.post("/drills", hamlet()).text_at("id")}" }
-    seat = "players/{name.percent_encode()}"
-    expect ann.put("{original.path}/{seat}", as_dispatcher).status() == 204
+    original = TestDrill(ann, hamlet())
+    original.seat(name, as_dispatcher)
 
     rematch = original.rematch(`{"keep_players":true}`)
     for path in [original.path, rematch.path] {
       expect member.get(path).status() == 200
-      expect member.delete("{path}/{seat}").status() == 204
+      expect member.delete("{path}/players/{name.percent_encode()}").status() == 204
       expect member.get(path).status() == 404
     }
   })
@@ -1357,7 +1184,7 @@ test "an earlier member who's named by an address is seated, kept by a rematch a
 test "an address that's nobody's, or the trainer's own, isn't seated" with scenarios {
   with_server(() => {
     ann = sign_up("ann@example.com")
-    path = "/drills/{ann.post("/drills", hamlet()).text_at("id")}"
+    path = TestDrill(ann, hamlet()).path
     expect ann.put("{path}/players/nobody@example.com", as_dispatcher).status() == 404
 
     own = "{path}/players/ann@example.com"
@@ -1369,8 +1196,8 @@ test "an address that's nobody's, or the trainer's own, isn't seated" with scena
 
 // Seats that member, changes their role, removes them and has them leave, by each case of their
 // name.
-fn expect_name_works(drill: Frostford, name: Str, member: TestClient) {
-  Frostford { ann, path } = drill
+fn expect_name_works(drill: TestDrill, name: Str, member: TestClient) {
+  TestDrill { trainer: ann, path } = drill
   seats = [copy name, unicode.upper(name), unicode.lower(name)].map(
     spelling => "{path}/players/{spelling.percent_encode()}"
   )
@@ -1398,7 +1225,7 @@ test "each name that can join seats its own member, and nobody else" with scenar
     "B@" + "o".repeat(62),
   ])
   with_server(() => {
-    drill = Frostford([("School Hill", 30)])
+    drill = school_hill_drill()
     replies = names.map(name => send_login("/join", name))
     for i, name in names {
       is_valid = not name.contains("/") and not name.starts_with(" ")
