@@ -230,3 +230,24 @@ pub fn expect_restored(board: Reply, minute: Int, dark_minutes: Int) {
   expect board.json_at("is_restored") == "true"
   expect board.int_at("minute") == minute and board.int_at("dark_minutes") == dark_minutes
 }
+
+data QueuedTime { ends_at: Int? }
+data CurrentTime { until: Int, ends_at: Int? }
+data CrewTimes { name: Text, current: CurrentTime?, queue: List<QueuedTime>, free_at: Int? }
+data BoardTimes is json.Json { crews: List<CrewTimes> }
+
+fn time_text(time: Int?) -> Text {
+  if time is some(minute) { "{minute}" } else { "-" }
+}
+
+// Each crew's times, as in "Red: until 12, ends 22 31 -, free -". A dash is one that's left out.
+pub fn times_of(board: Reply) -> List<Text> {
+  expect not board.contains("null")
+  times = json.decode<BoardTimes>(board.body) catch e { panic("{e}") }
+  times.crews.map(crew => {
+    free = "free {time_text(crew.free_at)}"
+    current = crew.current else return "{crew.name}: {free}"
+    ends = [time_text(current.ends_at)] + crew.queue.map(job => time_text(job.ends_at))
+    "{crew.name}: until {current.until}, ends {ends.join(" ")}, {free}"
+  })
+}
