@@ -14,7 +14,7 @@ limits src/main.stet
   only src/switchboard may use src/grid.Grid.count_nearby_breaks
   // A route that plays a drill has to take its turn. The others add or delete a drill or a seat, or
   // upgrade old drills before any route is served.
-  only src/turns, test/run, deps/server may use Clock.now
+  only src/turns, test/run, test/job_limit, deps/server may use Clock.now
   only src/turns, src/drills, src/players, src/state, deps/server may use saved_state.Database.write, saved_state.Database.change
   only src/orders, src/trainer may use src/state.State.change_drill
   only src/main may use src/state.play_old_minutes

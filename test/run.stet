@@ -8,9 +8,9 @@ import /src/network { Point }
 import /src/scenario { NewBreak, NewCrew, NewSection, NewSource, NewSwitch, Scenario }
 
 data Joined is Json { token: Text }
-data DrillId is Json { id: Text }
-data NewJob is Json { crew: Text, task: Text, target: Text }
-data JobId is Json { id: Int }
+pub data DrillId is Json { id: Text }
+pub data NewJob is Json { crew: Text, task: Text, target: Text }
+pub data JobId is Json { id: Int }
 data Report { minute: Int, crew: Text, outcome: Text }
 data Timed { ends_at: Int }
 data BusyCrew { name: Text, current: Timed, queue: List<Timed>, free_at: Int }

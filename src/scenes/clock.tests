@@ -1,6 +1,8 @@
 // A drill whose clock is running.
-import server/scenarios { day, kill, start, wait }
-import ./helpers { Team, new_team, order, with_server }
+import server/scenarios { day, kill, move_clock, set_disk_fault, start, wait }
+import ./helpers {
+  Team, expect_total, new_team, order, reds_four_jobs, rows_of, school_hill_drill, with_server,
+}
 
 test "a running drill goes on between visits, even while the server is down" with scenarios {
   with_server(() => {
@@ -34,6 +36,40 @@ test "visits and orders in the middle of a minute leave the total exact" with sc
       wait(25s)
       expect dispatcher.get(path).int_at("dark_minutes") == visit * 25 / 60 * 120
       expect order(dispatcher, path, "Red", "patrol", "Mill").status() == 201
+    }
+  })
+}
+
+test "a full disk prevents a pause, and a rematch then goes back to its minute" with scenarios {
+  with_server(() => {
+    drill = school_hill_drill()
+    drill.run_clock()
+    wait(10m + 30s)
+    set_disk_fault(:full)
+    expect drill.trainer.delete("{drill.path}/clock").status() == 507
+
+    wait(10m)
+    expect_total(drill.board(), 20, 1440)
+    set_disk_fault(:ok)
+    expect_total(drill.rematch_from(10).board(), 10, 720)
+  })
+}
+
+test "the board and the debrief go back with the machine's clock, as far as the last change"
+    with scenarios {
+  with_server(() => {
+    drill = school_hill_drill()
+    drill.order("Red", reds_four_jobs)
+    _ = drill.skip_to(10)
+    drill.run_clock()
+    wait(25m + 30s)
+    expect drill.debrief().int_at("minute") == 35
+    expect rows_of(drill.debrief(), "breaks", ["section"]) == ["School Hill"]
+
+    for (change, minute, total) in [(-20m, 15, 1080), (-1h, 10, 720)] {
+      move_clock(change)
+      for shown in [drill.board(), drill.debrief()] { expect_total(shown, minute, total) }
+      expect drill.debrief().json_at("breaks") == "[]"
     }
   })
 }

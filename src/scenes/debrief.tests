@@ -1,8 +1,8 @@
 // The debrief, which says where a drill's total came from.
 import server/scenarios { Reply, wait }
 import ./helpers {
-  Team, expect_restored, frostford_drill, new_team, reds_four_jobs, reports_of, rows_of,
-  school_hill_drill, with_a_canceled_repair, with_server,
+  Team, expect_restored, expect_total, frostford_drill, new_team, reds_four_jobs, reports_of,
+  rows_of, school_hill_drill, with_a_canceled_repair, with_server,
 }
 
 fn curve_of(debrief: Reply) -> List<Text> {
@@ -86,7 +86,7 @@ test "every player gets a running drill's debrief, as up to date as its board" w
     wait(10m)
     for player in [trainer, dispatcher, leader] {
       debrief = player.get("{path}/debrief")
-      expect debrief.int_at("minute") == 10 and debrief.int_at("dark_minutes") == 1200
+      expect_total(debrief, 10, 1200)
       expect outages_of(debrief) == ["Mill 10 1000 1 10", "Farm 10 200 1 10"]
     }
   })

@@ -1,7 +1,9 @@
 // Setting up, listing and deleting drills, and who may see what of one.
 import tasks
-import server/scenarios { Reply, TestClient }
-import ./helpers { Team, TestDrill, hamlet, new_team, school_hill_drill, sign_up, with_server }
+import server/scenarios { Reply, TestClient, kill, start, wait }
+import ./helpers {
+  Team, TestDrill, frostford, hamlet, new_team, rows_of, school_hill_drill, sign_up, with_server,
+}
 
 test "only the trainer deletes a drill, and then it's gone for everyone" with scenarios {
   with_server(() => {
@@ -10,6 +12,20 @@ test "only the trainer deletes a drill, and then it's gone for everyone" with sc
     expect dispatcher.get("/drills").text_at("drills.0.title") == "ann"
     expect trainer.delete(path).status() == 204
     expect dispatcher.get("/drills").int_at("drills.size") == 0
+  })
+}
+
+test "drills are listed newest first, 50 to a page" with scenarios {
+  with_server(() => {
+    ann = sign_up("ann")
+    for number in 1..=51 {
+      _ = TestDrill(ann, frostford([("School Hill", 30)], "{number}"))
+    }
+
+    first = ann.get("/drills")
+    expect rows_of(first, "drills", ["title"]) == List.filled_by(50, i => "{51 - i}")
+    second = ann.get("/drills?from={first.text_at("next").percent_encode()}")
+    expect rows_of(second, "drills", ["title"]) == ["1"] and not second.contains(`"next"`)
   })
 }
 
@@ -56,6 +72,39 @@ test "whatever fails, a retry gets the drill that was acknowledged" with scenari
     }
 
     expect ann.get("/drills").int_at("drills.size") == 2
+  })
+}
+
+test "a write's key is remembered for 24 hours, even through a restart" with scenarios {
+  with_server(() => {
+    drill = school_hill_drill()
+    (keyed, skip) = (drill.trainer.with_header("idempotency-key", "a"), "{drill.path}/skip")
+    expect keyed.post(skip, `{"minutes":5}`).status() == 204
+
+    kill()
+    start([])
+    expect keyed.post(skip, `{"minutes":5}`).status() == 204
+    wait(23h)
+    expect keyed.post(skip, `{"minutes":5}`).status() == 204
+    expect drill.board().int_at("minute") == 5
+
+    different = keyed.post(skip, `{"minutes":6}`)
+    expect different.status() == 409 and different.text_at("error") == "key_reused"
+
+    wait(2h)
+    expect keyed.post(skip, `{"minutes":5}`).status() == 204
+    expect drill.board().int_at("minute") == 10
+  })
+}
+
+test "a write that was refused runs again when it's repeated" with scenarios {
+  with_server(() => {
+    drill = school_hill_drill()
+    keyed = drill.trainer.with_header("idempotency-key", "b")
+    for (minute, status) in [(5, 400), (10, 201)] {
+      _ = drill.skip_to(minute)
+      expect keyed.post("{drill.path}/rematch", `{"from_minute":8}`).status() == status
+    }
   })
 }
 

@@ -47,8 +47,9 @@ pub fn hamlet(title: Str = "Storm") -> Text {
 pub const frostford_json: [u8] = embed "../../towns/frostford.json"
 
 // Frostford with just those breaks, each a section and the minutes that its repair takes.
-fn frostford(breaks: [(Str, Int)]) -> Text {
+pub fn frostford(breaks: [(Str, Int)], title: Str = "Frostford") -> Text {
   var town = json.decode<Scenario>(frostford_json) catch e { panic("{e}") }
+  town.title = title
   town.random_breaks = 0
   town.breaks = breaks.map(((section, repair_minutes)) => NewBreak { section, repair_minutes })
   json.encode(town)
@@ -66,7 +67,7 @@ pub fn order(client: TestClient, path: Str, crew: Str, task: Str, target: Str) -
 // The path of the drill that this reply created or listed.
 pub fn path_of(drill: Reply) -> Text { "/drills/{drill.text_at("id")}" }
 
-// A drill on the server, in any town. Its methods send their requests as the trainer.
+// A drill on the server, in any town. Its methods act as the trainer unless given a player.
 pub data TestDrill { trainer: TestClient, path: Text }
 
 pub fn TestDrill.new(trainer: TestClient, town: Str) -> TestDrill {
@@ -86,10 +87,12 @@ pub fn TestDrill.seat(self, name: Str, role: Str) {
 }
 
 // Each job is a task and its target, as in "open N5".
-pub fn TestDrill.order(self, crew: Str, jobs: [Str]) {
+pub fn TestDrill.order(self, crew: Str, jobs: [Str]) { @order_as(@trainer, crew, jobs) }
+
+pub fn TestDrill.order_as(self, player: TestClient, crew: Str, jobs: [Str]) {
   for job in jobs {
     (task, target) = job.cut(' ')
-    expect order(@trainer, @path, crew, task, target else "").status() == 201
+    expect order(player, @path, crew, task, target else "").status() == 201
   }
 }
 
@@ -226,9 +229,14 @@ pub fn players_of(client: TestClient, path: Str) -> List<Text> {
 // Whether Red holds a section.
 pub fn is_held(board: Reply) -> Bool { board.contains(`"held_by":"Red"`) }
 
-pub fn expect_restored(board: Reply, minute: Int, dark_minutes: Int) {
-  expect board.json_at("is_restored") == "true"
-  expect board.int_at("minute") == minute and board.int_at("dark_minutes") == dark_minutes
+// These two take a board or a debrief.
+pub fn expect_total(shown: Reply, minute: Int, dark_minutes: Int) {
+  expect shown.int_at("minute") == minute and shown.int_at("dark_minutes") == dark_minutes
+}
+
+pub fn expect_restored(shown: Reply, minute: Int, dark_minutes: Int) {
+  expect shown.json_at("is_restored") == "true"
+  expect_total(shown, minute, dark_minutes)
 }
 
 data QueuedTime { ends_at: Int? }

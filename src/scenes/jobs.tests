@@ -1,7 +1,8 @@
 // Ordering and canceling jobs, and restoring a town by them.
 import server/scenarios { kill, start, wait }
 import ./helpers {
-  Team, expect_restored, is_held, new_team, order, reds_four_jobs, school_hill_drill, with_server,
+  Team, expect_restored, is_held, new_team, order, reds_four_jobs, reports_of, school_hill_drill,
+  with_server,
 }
 
 test "patrol, open, repair and close restores the town" with scenarios {
@@ -40,6 +41,22 @@ test "a team restores the hamlet, through a crash in the middle of the repair" w
     expect after.json_at("is_restored") == "true" and after.int_at("minute") == 88
     expect after.int_at("dark_minutes") == 17 * 100 + 88 * 20
     expect order(leader, path, "Red", "open", "A").text_at("error") == "game_over"
+  })
+}
+
+test "a drill goes on if one crew cuts a customer off as another restores the last" with scenarios {
+  with_server(() => {
+    drill = school_hill_drill()
+    drill.order("Red", reds_four_jobs)
+    _ = drill.skip_to(62)
+    drill.order("Blue", ["open S5", "close S5"])
+
+    board = drill.skip_to(74)
+    expect reports_of(board, "Red").last() == "74 close N5: done"
+    expect reports_of(board, "Blue") == ["74 open S5: done"]
+    expect board.json_at("is_restored") == "false"
+    expect board.int_at("dark_customers") == 8 and board.int_at("dark_minutes") == 5328
+    expect_restored(drill.skip_to(100), 80, 5376)
   })
 }
 

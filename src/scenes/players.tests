@@ -2,8 +2,8 @@
 import unicode
 import server/scenarios { TestClient, as_user, day, kill, start, wait }
 import ./helpers {
-  Team, TestDrill, as_dispatcher, as_red_leader, frostford_drill, hamlet, new_team, order,
-  players_of, school_hill_drill, send_login, sign_up, with_server,
+  Team, TestDrill, as_dispatcher, as_red_leader, expect_restored, frostford_drill, hamlet, new_team,
+  order, players_of, reds_four_jobs, school_hill_drill, send_login, sign_up, with_server,
 }
 
 test "the trainer chooses the players, and a player may leave" with scenarios {
@@ -111,5 +111,20 @@ test "an old session needs the password to delete the account" with scenarios {
     wait(day)
     expect ann.delete("/me").status() == 403
     expect ann.call("DELETE", "/me", `{"password":"ann password"}`).status() == 204
+  })
+}
+
+test "a deleted member's jobs go on, and whoever takes their name doesn't get their seat"
+    with scenarios {
+  with_server(() => {
+    (drill, bo) = (school_hill_drill(), sign_up("bo"))
+    drill.seat("bo", as_red_leader)
+    drill.order("Red", reds_four_jobs[..1])
+    drill.order_as(bo, "Red", reds_four_jobs[1..])
+    expect bo.delete("/me").status() == 204
+
+    expect sign_up("bo").get(drill.path).status() == 404
+    expect players_of(drill.trainer, drill.path) == ["ann trainer"]
+    expect_restored(drill.skip_to(100), 74, 5328)
   })
 }

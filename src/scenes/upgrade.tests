@@ -4,8 +4,8 @@ import server/scenarios {
 }
 import ../main
 import ./helpers {
-  TestDrill, as_dispatcher, expect_restored, hamlet, is_held, item_with, log_in, path_of,
-  position_of, refused_behind_n5, reports_of, times_of,
+  TestDrill, as_dispatcher, expect_restored, expect_total, hamlet, is_held, item_with, log_in,
+  path_of, position_of, refused_behind_n5, reports_of, times_of,
 }
 
 // The first version saved this folder in the first second of a scene. It has Ann's Frostford
@@ -56,7 +56,7 @@ test "an old repair behind a blown fuse goes on to its end, and is protected" wi
   with_old_data(() => {
     drill = old_drill("behind blown")
     board = drill.board()
-    expect board.int_at("minute") == 25 and board.int_at("dark_minutes") == 1800
+    expect_total(board, 25, 1800)
     expect is_held(board) and position_of(board, "N5") == "open"
 
     drill.order("Blue", ["close T2"])
@@ -85,7 +85,7 @@ test "an old running drill keeps the repair that it began after its last save" w
   with_old_data(25m + 30s, () => {
     drill = old_drill("running")
     board = drill.board()
-    expect board.int_at("minute") == 25 and board.int_at("dark_minutes") == 1800
+    expect_total(board, 25, 1800)
     expect is_held(board) and position_of(board, "N5") == "open"
 
     wait(1h)
@@ -127,7 +127,7 @@ test "a repair that ended before the upgrade opens no switch" with scenarios {
     drill = old_drill("running from 50")
     for _ in 0..2 {
       board = drill.board()
-      expect board.int_at("minute") == 68 and board.int_at("dark_minutes") == 12_036
+      expect_total(board, 68, 12_036)
       expect n5_and_s3(board) == "blown blown"
       kill()
       start([])
@@ -214,7 +214,7 @@ test "a drill that the second version paused at minute 40 plays on" with scenari
   with_data(old_data_2, 1s, () => {
     drill = old_drill("paused")
     board = drill.board()
-    expect board.int_at("minute") == 40 and board.int_at("dark_minutes") == 2880
+    expect_total(board, 40, 2880)
     expect_no_history(drill)
     expect_restored(drill.skip_to(100), 74, 5328)
   })
