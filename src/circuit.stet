@@ -1,10 +1,10 @@
-// A network with each of its switches open or closed, and the rules for operating them.
+// A network with each of its switches open or closed. It never has a parallel path or an overload.
 import ./flow { Feed }
 import ./network { Network, PlaceId, SwitchId }
 
 // Why some switches can't be closed together. It's `parallel` if power would reach a place by two
 // paths.
-pub type Hazard = held(PlaceId) | parallel | overload(PlaceId)
+pub type CircuitError = parallel | overload(PlaceId)
 
 // `closed` has an item for each switch, and `feeds` and `loads` have one for each place.
 pub type Circuit {
@@ -32,48 +32,36 @@ pub Circuit is StandIn {
   }
 }
 
-// Whether there's any circuit with those switches closed and those sections dark. Every circuit
-// is radial and within its capacities.
-pub spec fn is_safe(network: Network, closed: [Bool], held: [PlaceId]) -> Bool {
-  any circuit: Circuit { circuit.fits(network, closed, held) }
+// Whether there's any circuit with those switches closed. Every circuit is radial and within its
+// capacities.
+pub spec fn is_safe(network: Network, closed: [Bool]) -> Bool {
+  any circuit: Circuit { circuit.fits(network, closed) }
 }
 
-spec fn Circuit.fits(self, network: Network, closed: [Bool], held: [PlaceId]) -> Bool {
-  @network == network and @closed == closed and every section in held { @is_dark(section) }
+spec fn Circuit.fits(self, network: Network, closed: [Bool]) -> Bool {
+  @network == network and @closed == closed
 }
 
-// Fails with a Hazard if those switches can't be closed while crews hold the `held` sections.
-pub fn Circuit.new(
-  take network: Network,
-  take closed: List<Bool>,
-  held: [PlaceId] = [],
-) -> Circuit {
+// Fails with a CircuitError if those switches can't be closed together.
+pub fn Circuit.new(take network: Network, take closed: List<Bool>) -> Circuit {
   require closed.size == network.switches.size
   claim if succeeds { result.network == network and result.closed == closed }
-  claim if succeeds {
-    every section in held { result.is_dark(section) }
-  }
-
-  claim if is_safe(network, closed, held) { succeeds }
+  claim if is_safe(network, closed) { succeeds }
 
   feeds = flow.trace_feeds(network, closed)
   prove every safe: Circuit {
-    if safe.fits(network, closed, held) {
+    if safe.fits(network, closed) {
       safe.has_all_of(feeds) and flow.is_radial(network, closed, feeds)
     }
   } by {
     traces_alike(safe, feeds)
   }
 
-  if held.first_where(section => feeds[section].is_live()) is some(section) {
-    fail Hazard.held(section)
-  }
-
-  if not flow.is_radial(network, closed, feeds) { fail Hazard.parallel }
+  if not flow.is_radial(network, closed, feeds) { fail CircuitError.parallel }
 
   loads = flow.loads_for(network, feeds)
   prove every safe: Circuit {
-    if safe.fits(network, closed, held) {
+    if safe.fits(network, closed) {
       every place, load in loads { load <= network.places[place].capacity_kw }
     }
   } by {
@@ -81,7 +69,7 @@ pub fn Circuit.new(
   }
 
   for place, load in loads {
-    if load > network.places[place].capacity_kw { fail Hazard.overload(place) }
+    if load > network.places[place].capacity_kw { fail CircuitError.overload(place) }
   }
 
   Circuit { network, closed, feeds, loads }
@@ -99,19 +87,15 @@ pub spec fn Circuit.switches_nothing_on(self, before: Circuit) -> Bool {
   }
 }
 
-pub fn Circuit.close(edit self, switch: SwitchId, held: [PlaceId]) {
+pub fn Circuit.close(edit self, switch: SwitchId) {
   claim @network == old @network
   claim if fails { identical(self, old self) }
   claim if succeeds { @closed == (old @closed).with_item_at(switch, true) }
-  claim if succeeds {
-    every section in held { @is_dark(section) }
-  }
-
-  claim if is_safe(old @network, (old @closed).with_item_at(switch, true), held) { succeeds }
+  claim if is_safe(old @network, (old @closed).with_item_at(switch, true)) { succeeds }
 
   var closed = copy @closed
   closed[switch] = true
-  self = Circuit(copy @network, closed, held)
+  self = Circuit(copy @network, closed)
 }
 
 // Opening is never refused, since it can't switch anything on or add to a load.

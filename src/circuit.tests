@@ -16,35 +16,24 @@ test "everyone beyond an open switch is dark" {
 
 test "a spare connection may fill a line exactly" {
   var circuit = with_open([church_farm])
-  circuit.close(farm_dock, [])
+  circuit.close(farm_dock)
   expect circuit.dark_customers() == 0 and circuit.loads[dock] == 440
 }
 
 test "a switch won't close if it would overload a line, however far away" {
   var circuit = with_open([mill_church, church_farm])
-  circuit.close(farm_dock, [])
-  expect circuit.close(church_farm, []) fails Hazard.overload(dock)
+  circuit.close(farm_dock)
+  expect circuit.close(church_farm) fails CircuitError.overload(dock)
   expect not circuit.closed[church_farm]
 }
 
 test "a source has a limit too, and one kilowatt over is too much" {
   var weak = town
   weak.places[north].capacity_kw = 849
-  expect normal(weak) fails Hazard.overload(north)
+  expect normal(weak) fails CircuitError.overload(north)
 }
 
 test "a switch won't join two sources" {
   var circuit = with_open([])
-  expect circuit.close(farm_dock, []) fails Hazard.parallel
-}
-
-test "a held section can't be switched on from either side, or from afar" {
-  var circuit = with_open([north_mill])
-  expect circuit.close(each(north_mill, farm_dock), [farm]) fails Hazard.held(farm)
-}
-
-test "a switch beside a held section may close while both sides stay dead" {
-  var circuit = with_open([north_mill, mill_church])
-  circuit.close(mill_church, [mill])
-  expect circuit.closed[mill_church] and circuit.is_dark(mill)
+  expect circuit.close(farm_dock) fails CircuitError.parallel
 }

@@ -2,9 +2,8 @@
 part timeline, old_rule
 
 import server/store
-import ./circuit { Hazard }
 import ./crew { Assignment, Crew, Job, Task, patrol_minutes, switching_minutes }
-import ./grid { Grid }
+import ./grid { Grid, Hazard }
 import ./history { Command, History }
 import ./network { Name, PlaceId, Point, SwitchId }
 import ./switchboard { Switchboard }

@@ -1,6 +1,6 @@
 // A circuit after the storm: where it's broken, and how much of that the patrols have found.
 import server/store
-import ./circuit { Circuit, Hazard }
+import ./circuit { Circuit, CircuitError }
 import ./flow
 import ./network { PlaceId, SwitchId }
 
@@ -9,6 +9,10 @@ pub data Break { section: PlaceId, repair_minutes: RepairMinutes }
 
 // What the players know about a section.
 pub type Finding = unknown | clear | broken(RepairMinutes) | repaired
+
+// Why a close is refused. The circuit finds the last two, but only a grid can tell whether a `held`
+// section would stay isolated, since that depends on which switches are blown.
+pub type Hazard = held(PlaceId) | parallel | overload(PlaceId)
 
 // `breaks` has those that are still to be repaired, and `storm` has all that there were at first,
 // unless an earlier version began the game. They're the drill's secret, so package.stet limits who
@@ -226,11 +230,7 @@ pub fn Grid.close(edit self, switch: SwitchId, held: [PlaceId]) -> Bool {
 
   // A safe close is never refused.
   claim if (every section in held { not (old self).would_expose(switch, section) })
-      and circuit.is_safe(
-        old @circuit.network,
-        (old @circuit.closed).with_item_at(switch, true),
-        held,
-      ) {
+      and circuit.is_safe(old @circuit.network, (old @circuit.closed).with_item_at(switch, true)) {
     succeeds
   }
 
@@ -241,15 +241,22 @@ pub fn Grid.close(edit self, switch: SwitchId, held: [PlaceId]) -> Bool {
       or @blown.has(id) == ((old @blown).has(id) or has_opened(old @circuit, @circuit, id))
   }
 
-  // The circuit knows nothing of blown switches, so it only sees that a held section stays dark.
   if @first_exposed_by(switch, held) is some(section) { fail Hazard.held(section) }
 
-  @circuit.close(switch, held)
+  @circuit.close(switch) catch problem { fail hazard_of(problem) }
   newly_blown = blow_fuses(edit @circuit, @breaks)
   _ = @blown.swap_remove(switch)
   @blown.extend(newly_blown)
   prove @crossable() == (old self).crossable().with_item_at(switch, true)
+  prove every section in held { @circuit.is_dark(section) } by { isolated_and_dark(self, section) }
   newly_blown.is_empty()
+}
+
+fn hazard_of(problem: CircuitError) -> Hazard {
+  match problem {
+    :parallel => :parallel
+    :overload(place) => :overload(place)
+  }
 }
 
 pub spec fn Grid.is_patrolled(self, section: PlaceId) -> Bool { @patrolled.has(section) }

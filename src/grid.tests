@@ -48,6 +48,19 @@ test "a blown switch isolates nothing until a crew opens it" {
   expect grid.is_isolated(section)
 }
 
+test "a held section can't be switched on from either side, or from afar" {
+  var grid = after_storm([])
+  grid.open(north_mill)
+  expect grid.close(each(north_mill, farm_dock), [farm]) fails Hazard.held(farm)
+}
+
+test "a switch beside a held section may close while another open one isolates it" {
+  var grid = after_storm([])
+  for switch in [north_mill, mill_church] { grid.open(switch) }
+  expect grid.close(mill_church, [mill])
+  expect grid.circuit.closed[mill_church] and grid.circuit.is_dark(mill) and grid.is_isolated(mill)
+}
+
 test "a close that would leave only a blown switch names the first held section that it exposes" {
   var grid = after_storm([church, farm, orchard])
   for switch in [mill_church, church_orchard] { grid.open(switch) }

@@ -90,12 +90,11 @@ fn Scenario.network(self) -> Network {
 
 // The town has to work on an ordinary day, so that putting everything back always restores it.
 fn Scenario.before_the_storm(self, network: Network) -> Circuit {
-  normal = circuit.normal(network) catch hazard {
-    fail match hazard {
+  normal = circuit.normal(network) catch problem {
+    fail match problem {
       :parallel =>
         invalid("switches", "only a spare connection may complete a loop or join two sources")
       :overload(place) => invalid(@field_of(place), "this is overloaded even before the storm")
-      :held(_) => panic("no crew is at work yet")
     }
   }
 
