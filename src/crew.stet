@@ -38,6 +38,10 @@ pub fn Crew.held_section(self) -> PlaceId? {
   if current.stage is :working and current.job.task is :repair(section) { section } else { none }
 }
 
+pub fn sections_held_by(crews: [Crew]) -> List<PlaceId> {
+  crews.filter_map(crew => crew.held_section())
+}
+
 // Whether the crew is on site for that task, and its work is done by that minute.
 pub spec fn Crew.finishes(self, task: Task, minute: Int) -> Bool {
   @current is some(current)

@@ -1,8 +1,8 @@
 // A drill as it's played. This has no clock of its own, and is told what minute it is.
-part timeline, old_rule
+part saved_game, timeline, upgrade/old_rule
 
 import server/store
-import ./crew { Assignment, Crew, Job, Task, patrol_minutes, switching_minutes }
+import ./crew { Assignment, Crew, Job, Task, patrol_minutes, sections_held_by, switching_minutes }
 import ./grid { Grid, Hazard }
 import ./history { Command, History }
 import ./network { Name, PlaceId, Point, SwitchId }
@@ -180,8 +180,7 @@ pub fn Game.advance_to(edit self, minute: Size) {
       and (@minute == minute or identical(self, slow))
     invariant @dark_minutes == start.dark_minutes + start.dark_minutes_until(@minute)
 
-    next_due = @crews.filter_map(crew => crew.current?.until).min() else minute
-    stop = min(next_due, minute)
+    stop = @next_stop(minute)
     proof quiet_minutes(start, self, @minute, stop - 1)
     prove stop <= @minute
       or start.dark_minutes_until(stop)
@@ -191,6 +190,12 @@ pub fn Game.advance_to(edit self, minute: Size) {
   }
 
   proof quiet_minutes(start, self, @minute, minute)
+}
+
+// The next minute in which a crew is due, or `limit` if that comes first.
+fn Game.next_stop(self, limit: Size) -> Size {
+  next_due = @crews.filter_map(crew => crew.current?.until).min() else limit
+  min(next_due, limit)
 }
 
 // Waits for that minute, and then has the crews that are due act, in the town's order.
@@ -362,4 +367,4 @@ fn Game.report(edit self, crew: CrewId, job: Job, outcome: Outcome) {
   @reports.push(Report { minute: @minute, crew, job, outcome })
 }
 
-fn Game.held_sections(self) -> List<PlaceId> { @crews.filter_map(crew => crew.held_section()) }
+fn Game.held_sections(self) -> List<PlaceId> { sections_held_by(@crews) }
