@@ -17,8 +17,8 @@ limits src/main.stet
   only src/turns, test/run, test/job_limit, deps/server may use Clock.now
   only src/turns, src/drills, src/players, src/state, deps/server may use saved_state.Database.write, saved_state.Database.change
   only src/orders, src/trainer may use src/state.State.change_drill
-  only src/main may use src/state.play_old_minutes
-  only src/state may use src/drill.Drill.play_old_minutes
+  only src/main may use src/state.finish_upgrades
+  only src/state may use src/drill.Drill.finish_upgrade
   only src/drill may use src/game.Game.played_by_old_rule
   // A name is only a label here, and no address is ever confirmed, so `by_name` would miss members.
   nobody may use members.Members.by_name

@@ -1,5 +1,7 @@
 // A game, and the clock that turns real time into its minutes. Nothing ticks in the background. The
 // game is deterministic, so each request just plays the minutes since the drill was last saved.
+part upgrade/old_drill
+
 import server/store
 import ./game { Game, SavedGame }
 import ./network { SwitchId }
@@ -15,31 +17,19 @@ spec fn RunningClock.shows(self, minute: Int, now: Moment) -> Bool {
   (minute - @minute) * @pace <= (now - @since).seconds() < (minute + 1 - @minute) * @pace
 }
 
-// `clock` is none while the drill is paused. A drill `has_old_minutes` if it was left running under
-// the old rule of isolation, until the server has started and played them. Until then, `old_blown`
-// has the switches that were saved as blown, since `game` may have opened them for a repair that
-// ends in those minutes.
+// `clock` is none while the drill is paused. Only an old drill has a `pending_upgrade`, and that's
+// finished before any route is served.
 pub data Drill {
   title: Title,
   game: Game,
   clock: RunningClock? = none,
-  has_old_minutes: Bool = false,
-  old_blown: Set<SwitchId>? = none,
+  pending_upgrade: PendingUpgrade? = none,
 }
 
 pub Drill is store.Row {
-  version = 2
-  fn upgrade(take old: DrillV1) -> Drill {
-    has_old_minutes = old.clock is not none
-    old_blown = if has_old_minutes { some(old.game.blown()) } else { none }
-    game = old.game.upgraded()
-    Drill { title: old.title, game, clock: old.clock, has_old_minutes, old_blown }
-  }
+  version = 3
+  fn upgrade(take old: DrillV2) -> Drill { old.into_drill() }
 }
-
-// A drill as it was saved while a blown switch counted as isolation.
-data DrillV1 { title: Title, game: SavedGame, clock: RunningClock? = none }
-pub DrillV1 is store.Row
 
 pub fn Drill.new(take title: Title, take game: Game) -> Drill { Drill { title, game } }
 
@@ -47,12 +37,11 @@ pub fn Drill.pace(self) -> SecondsPerMinute? { @clock?.pace }
 
 // Whether the two drills differ only in breaks that are still hidden.
 pub spec fn Drill.looks_like(self, other: Drill) -> Bool {
-  Drill { title, game, clock, has_old_minutes, old_blown } = other
+  Drill { title, game, clock, pending_upgrade } = other
   @title == title
     and @game.looks_like(game)
     and @clock == clock
-    and @has_old_minutes == has_old_minutes
-    and identical(@old_blown, old_blown)
+    and identical(@pending_upgrade, pending_upgrade)
 }
 
 // The minute that the clock shows, or the game's own if it's paused or further on.
@@ -84,16 +73,6 @@ pub fn Drill.catch_up(edit self, now: Moment) {
   }
 
   if @clock is not none { @game.advance_to(@minute_due(now)) }
-}
-
-// Visits may have shown the minutes since the last save, so they're played as they were then.
-pub fn Drill.play_old_minutes(edit self, now: Moment) {
-  require @has_old_minutes
-
-  // There's no `old_blown` if an earlier version began this upgrade, and was stopped.
-  @game = @game.played_by_old_rule(@old_blown else @game.grid.blown, @minute_due(now))
-  @has_old_minutes = false
-  @old_blown = none
 }
 
 // Runs the clock at that pace from now on, or pauses it if there's none.

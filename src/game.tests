@@ -162,6 +162,42 @@ test "random games reach every hazard, blow fuses and are sometimes won" {
 
 // ## Upgrading, against the model
 
+// These are copies of the earlier layouts, so that a slip in upgrade/old_drill.stet isn't in them
+// too.
+data FirstLayout { title: Text, game: SavedGame, clock: RunningClock? }
+FirstLayout is store.Row
+
+data SecondLayout {
+  title: Text,
+  game: Game,
+  clock: RunningClock?,
+  has_old_minutes: Bool,
+  old_blown: Set<SwitchId>? = none,
+}
+
+SecondLayout is store.Row {
+  version = 2
+  fn upgrade(take old: FirstLayout) -> SecondLayout { converted_by_fourth_version(old) }
+}
+
+fn converted_by_fourth_version(take saved: FirstLayout) -> SecondLayout {
+  FirstLayout { title, game, clock } = take saved
+  old_blown = clock.map(_ => game.blown())
+  SecondLayout {
+    title,
+    game: game.upgraded(),
+    clock,
+    has_old_minutes: clock is not none,
+    old_blown,
+  }
+}
+
+fn read_as_drill<T: store.Row>(row: T) -> Drill {
+  var cell = List<u8>()
+  bytes.write_row(row, edit cell)
+  bytes.read_row<Drill>(cell) else panic("the drill can't be read")
+}
+
 fn after_old_minutes(model: Model, minutes: Size) -> Model {
   var later = Model { ..model, uses_old_rule: true }
   for _ in 0..minutes { later.tick() }
@@ -175,12 +211,12 @@ fn expect_upgraded(game: Game, model: Model) {
   expect_same(game, if is_exposed(model) { Model { ..model, blown: Set() } } else { model })
 }
 
-// This is a drill whose upgrade an earlier version began. Returns whether finishing it had to open
-// the blown switches.
+// This is a drill whose upgrade the second or third version began, so it has no `old_blown`.
+// Returns whether finishing it had to open the blown switches.
 fn expect_old_rule_agrees(game: Game, model: Model, minutes: Size) -> Bool {
   clock = RunningClock { since: Moment.epoch(), minute: game.minute, pace: 1 }
-  var drill = Drill { title: "Storm", game, clock, has_old_minutes: true }
-  drill.play_old_minutes(Moment.from_seconds(minutes))
+  var drill = read_as_drill(SecondLayout { title: "Storm", game, clock, has_old_minutes: true })
+  drill.finish_upgrade(Moment.from_seconds(minutes))
 
   expected = after_old_minutes(model, minutes)
   expect_upgraded(drill.game, expected)
@@ -198,26 +234,18 @@ test "an old drill's last minutes agree with the model's old rule" {
   expect openings > 0
 }
 
-data FirstVersionDrill { title: Text, game: SavedGame, clock: RunningClock? }
-
 // What the first version would have saved, once it had played the game as far as `later`.
-fn saved_by_first_version(game: Game, later: Model, is_running: Bool) -> FirstVersionDrill {
+fn saved_by_first_version(game: Game, later: Model, is_running: Bool) -> FirstLayout {
   var saved = game.played_by_old_rule(game.grid.blown, later.minute).stand_in()
   saved.grid = saved.grid.with_blown(later.blown)
   clock = RunningClock { since: Moment.epoch(), minute: later.minute, pace: 1 }
-  FirstVersionDrill { title: "Storm", game: saved, clock: if is_running { clock } else { none } }
-}
-
-fn read_as_drill<T: store.Row>(row: T) -> Drill {
-  var cell = List<u8>()
-  bytes.write_row(row, edit cell)
-  bytes.read_row<Drill>(cell) else panic("the drill can't be read")
+  FirstLayout { title: "Storm", game: saved, clock: if is_running { clock } else { none } }
 }
 
 // The row is saved and read again half way, as it is if the server dies during the upgrade.
-fn upgraded_after(saved: FirstVersionDrill, minutes: Size) -> Game {
+fn upgraded_after<T: store.Row>(saved: T, minutes: Size) -> Game {
   var drill = read_as_drill(read_as_drill(saved))
-  if drill.has_old_minutes { drill.play_old_minutes(Moment.from_seconds(minutes)) }
+  if drill.pending_upgrade is not none { drill.finish_upgrade(Moment.from_seconds(minutes)) }
   read_as_drill(drill).game
 }
 
@@ -231,6 +259,7 @@ test "whenever a drill was saved, an upgrade changes a switch only for a repair 
       for (is_running, expected) in [(false, at_save), (true, at_upgrade)] {
         saved = saved_by_first_version(game, at_save, is_running)
         expect_upgraded(upgraded_after(saved, downtime), expected)
+        expect_upgraded(upgraded_after(converted_by_fourth_version(saved), downtime), expected)
       }
 
       seen.add((is_exposed(at_save), is_exposed(at_upgrade)))

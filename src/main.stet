@@ -66,7 +66,7 @@ fn main() {
   // Check the settings first, since opening the data may upgrade it, and that can't be undone.
   http_config.validate(host)
   with saved_state.Store = database.open(), slots.Slots = slots.SlotTable.new() {
-    state.play_old_minutes()
+    state.finish_upgrades()
 
     // Up to four cores serve requests.
     cores.each(config.core_count(port), _ => {

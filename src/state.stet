@@ -1,6 +1,6 @@
 // The stored data, and the rules that every change to it follows. The tables are private, so
 // routes reach them only through access.stet, which asks who is calling.
-part access
+part access, upgrade/at_startup
 
 import error
 import server/http { SignedIn }
@@ -43,23 +43,6 @@ pub fn State.remove_member(edit self, edit tx: Tx, _member_id: Str) {
   for key in @seats.all_with_key(it => it.member, tx.user_id).keys() { @seats.remove(key) }
 }
 
-// Brings each drill that was left running under the old rule of isolation up to the present. This
-// has to finish before any request is served, or the new rule would take back repairs and scores.
-pub fn play_old_minutes() {
-  for id in database.state().drills_with_old_minutes() {
-    database.change(rules.no_caller(), (state, tx) => {
-      var drill =
-        state.drills.get(id) else panic("nothing deletes a drill before the server starts")
-      drill.play_old_minutes(tx.now)
-      state.drills.put(id, drill)
-    })
-  }
-}
-
-fn State.drills_with_old_minutes(self) -> List<Text> {
-  @drills.all().keys().filter(id => @drills.read(id, drill => drill.has_old_minutes) == true)
-}
-
 fn State.erase_drill(edit self, id: Str) {
   @drills.remove(id)
   _ = @seats.remove_range(:under(id))
@@ -73,10 +56,8 @@ pub State is saved_state.Stored {
     State { drills, seats } = after
 
     by_players = drills.all_changes(before.drills, (id, was, now) => {
-      is_upgrade =
-        tx.user_id == "" and was?.has_old_minutes == true and now?.has_old_minutes == false
       is_founding = was is none and seats.has((id, tx.user_id))
-      is_founding or is_upgrade or before.seats.has((id, tx.user_id))
+      is_founding or is_finishing_an_upgrade(tx, was, now) or before.seats.has((id, tx.user_id))
     })
 
     tx.guard_rule("only the people in a drill can change it", by_players)

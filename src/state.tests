@@ -1,5 +1,6 @@
 // These tests break each rule in `State.rules` on purpose. The routes never do, so nothing else
 // would notice if a rule were weakened or removed.
+import ./drill { PendingUpgrade }
 import ./game { Game }
 import ./network { Point }
 import ./sample
@@ -50,7 +51,8 @@ test "the server itself may only bring an old running drill up to its clock" {
 
   var before = with_anns_drill(), running = drill_at(5)
   running.set_pace(60, Moment.epoch())
-  before.drills.put("storm", Drill { ..running, has_old_minutes: is_old })
+  pending_upgrade = if is_old { some(PendingUpgrade { blown: Set() }) } else { none }
+  before.drills.put("storm", Drill { ..running, pending_upgrade })
 
   running.game.advance_to(minute)
   var after = copy before, tx = saved_state.fake_tx(member, Moment.from_seconds(120))
