@@ -11,6 +11,14 @@ fn drill_at(minute: Size) -> Drill {
   Drill("Storm", game)
 }
 
+// Its clock has run from minute 5 since the epoch, at the pace of a real one.
+fn running_drill_at(minute: Size) -> Drill {
+  var drill = drill_at(5)
+  drill.set_pace(60, Moment.epoch())
+  drill.game.advance_to(minute)
+  drill
+}
+
 fn with_a_patrol() -> Drill {
   var drill = drill_at(5)
   _ = drill.game.order(0, :patrol(sample.farm)) catch _ { panic("the drill isn't over") }
@@ -22,20 +30,23 @@ fn seat(edit state: State, id: Str, member: Str, role: Role) {
 }
 
 // Ann trains a drill in which Bo is a dispatcher.
-fn with_anns_drill() -> State {
+fn with_anns_drill(take drill: Drill) -> State {
   var state = State {}
-  state.drills.insert("storm", drill_at(5))
+  state.drills.insert("storm", drill)
   seat(edit state, "storm", "ann", :trainer)
   seat(edit state, "storm", "bo", :dispatcher)
   state
 }
 
-fn is_allowed(user_id: Str, make_edit: fn(edit State)) -> Bool {
-  before = with_anns_drill()
-  var after = copy before, tx = saved_state.fake_tx(user_id, Moment.epoch())
+fn passes_rules(before: State, user_id: Str, now: Moment, make_edit: fn(edit State)) -> Bool {
+  var after = copy before, tx = saved_state.fake_tx(user_id, now)
   make_edit(edit after)
   saved_state.run_rules(before, after, edit tx)
   tx.broken_rule is none
+}
+
+fn is_allowed(user_id: Str, make_edit: fn(edit State)) -> Bool {
+  passes_rules(with_anns_drill(drill_at(5)), user_id, Moment.epoch(), make_edit)
 }
 
 test "only the people in a drill can change it" {
@@ -49,16 +60,11 @@ test "the server itself may only bring an old running drill up to its clock" {
   (member, is_old, minute, may) =
     each(("", true, 7, true), ("", true, 8, false), ("", false, 7, false), ("cy", true, 7, false))
 
-  var before = with_anns_drill(), running = drill_at(5)
-  running.set_pace(60, Moment.epoch())
   pending_upgrade = if is_old { some(PendingUpgrade { blown: Set() }) } else { none }
-  before.drills.put("storm", Drill { ..running, pending_upgrade })
-
-  running.game.advance_to(minute)
-  var after = copy before, tx = saved_state.fake_tx(member, Moment.from_seconds(120))
-  after.drills.put("storm", running)
-  saved_state.run_rules(before, after, edit tx)
-  expect (tx.broken_rule is none) == may
+  before = with_anns_drill(Drill { ..running_drill_at(5), pending_upgrade })
+  expect may == passes_rules(before, member, Moment.from_seconds(120), state => {
+    state.drills.put("storm", running_drill_at(minute))
+  })
 }
 
 test "only the trainer chooses the players" {
@@ -90,25 +96,18 @@ test "a new drill is made by its own trainer, who may seat others in it at once"
 }
 
 test "only the trainer runs the clock or deletes the drill" {
-  var running = drill_at(5)
-  running.set_pace(60, Moment.epoch())
   (member, may) = each(("ann", true), ("bo", false))
-  expect is_allowed(member, state => state.drills.put("storm", running)) == may
+  expect is_allowed(member, state => state.drills.put("storm", running_drill_at(5))) == may
   expect is_allowed(member, state => state.drills.put("storm", drill_at(6))) == may
   expect is_allowed(member, state => state.drills.remove("storm")) == may
 }
 
 test "a player can bring a running drill up to its clock, and no further" {
-  var before = with_anns_drill(), running = drill_at(5)
-  running.set_pace(60, Moment.epoch())
-  before.drills.put("storm", running)
-
   (seconds, minute, may) = each((179, 7, true), (179, 8, false), (-600, 5, true), (-600, 6, false))
-  running.game.advance_to(minute)
-  var after = copy before, tx = saved_state.fake_tx("bo", Moment.from_seconds(seconds))
-  after.drills.put("storm", running)
-  saved_state.run_rules(before, after, edit tx)
-  expect (tx.broken_rule is none) == may
+  before = with_anns_drill(running_drill_at(5))
+  expect may == passes_rules(before, "bo", Moment.from_seconds(seconds), state => {
+    state.drills.put("storm", running_drill_at(minute))
+  })
 }
 
 test "a drill's minutes are never taken back" {
@@ -139,7 +138,7 @@ test "a drill has at most 100 people" {
 
 test "a removed member's seats and drills are deleted, and nobody else's are" {
   (member, drills_left, seats_left) = each(("ann", 0, 0), ("bo", 1, 1), ("cy", 1, 2))
-  var state = with_anns_drill(), tx = saved_state.fake_tx(member, Moment.epoch())
+  var state = with_anns_drill(drill_at(5)), tx = saved_state.fake_tx(member, Moment.epoch())
   state.remove_member(edit tx, member)
   expect state.drills.size() == drills_left and state.seats.size() == seats_left
 }
