@@ -44,20 +44,24 @@ pub fn Board.new(drill: Drill) -> Board {
     and every id, view in result.switches { view.shows(drill.game.grid, id) }
 
   game = drill.game
-  network = game.grid.circuit.network
+  circuit = game.grid.circuit
+  findings = List.filled_by(circuit.network.places.size, id => game.grid.finding(id))
+
+  // A list that's made without the grid can't depend on a hidden break, which keeps that proof
+  // quick.
   Board {
     title: drill.title,
     minute: game.minute,
     seconds_per_minute: drill.pace(),
     is_restored: game.grid.is_restored(),
-    dark_customers: game.grid.circuit.dark_customers(),
+    dark_customers: circuit.dark_customers(),
     dark_minutes: game.dark_minutes,
-    sources: network.sources().map(id => source_view(game, id)),
-    sections: network.sections().map(id => section_view(game, id)),
-    switches: List.filled_by(network.switches.size, id => switch_view(game, id)),
+    sources: source_views(circuit),
+    sections: section_views(circuit, game.crews, findings),
+    switches: switch_views(circuit, game.grid.blown),
     calls: call_views(game),
-    crews: crew_views(game),
-    reports: game.reports.map(report => report_view(game, report)),
+    crews: crew_views(game, findings),
+    reports: report_views(circuit.network, game.crews, game.reports),
   }
 }
 
@@ -72,12 +76,16 @@ spec fn SourceView.shows(self, circuit: Circuit, id: PlaceId) -> Bool {
     and @capacity_kw == source.capacity_kw
 }
 
-fn source_view(game: Game, id: PlaceId) -> SourceView {
-  source = game.grid.circuit.network.places[id]
+fn source_views(circuit: Circuit) -> List<SourceView> {
+  circuit.network.sources().map(id => source_view(circuit, id))
+}
+
+fn source_view(circuit: Circuit, id: PlaceId) -> SourceView {
+  source = circuit.network.places[id]
   SourceView {
     name: source.name,
     at: source.at,
-    load_kw: game.grid.circuit.loads[id],
+    load_kw: circuit.loads[id],
     capacity_kw: source.capacity_kw,
   }
 }
@@ -113,10 +121,12 @@ spec fn SectionView.shows_finding(self, finding: Finding) -> Bool {
   }
 }
 
-fn section_view(game: Game, id: PlaceId) -> SectionView {
-  circuit = game.grid.circuit
+fn section_views(circuit: Circuit, crews: [Crew], findings: [Finding]) -> List<SectionView> {
+  circuit.network.sections().map(id => section_view(circuit, crews, findings[id], id))
+}
+
+fn section_view(circuit: Circuit, crews: [Crew], finding: Finding, id: PlaceId) -> SectionView {
   section = circuit.network.places[id]
-  finding = game.grid.finding(id)
   SectionView {
     name: section.name,
     at: section.at,
@@ -132,7 +142,7 @@ fn section_view(game: Game, id: PlaceId) -> SectionView {
       :repaired => "repaired"
     },
     repair_minutes: if finding is :broken(minutes) { minutes } else { none },
-    held_by: game.crews.first_where(crew => crew.held_section() == id)?.name,
+    held_by: crews.first_where(crew => crew.held_section() == id)?.name,
   }
 }
 
@@ -146,21 +156,18 @@ spec fn SwitchView.shows(self, grid: Grid, id: SwitchId) -> Bool {
     and (@position is :closed or (@position is :blown) == grid.blown.has(id))
 }
 
-fn switch_view(game: Game, id: SwitchId) -> SwitchView {
-  circuit = game.grid.circuit
+fn switch_views(circuit: Circuit, blown: Set<SwitchId>) -> List<SwitchView> {
+  List.filled_by(circuit.network.switches.size, id => switch_view(circuit, blown, id))
+}
+
+fn switch_view(circuit: Circuit, blown: Set<SwitchId>, id: SwitchId) -> SwitchView {
   switch = circuit.network.switches[id]
   SwitchView {
     name: switch.name,
     from: circuit.network.places[switch.from].name,
     to: circuit.network.places[switch.to].name,
     kind: switch.kind,
-    position: if circuit.closed[id] {
-      :closed
-    } else if game.grid.blown.has(id) {
-      :blown
-    } else {
-      :open
-    },
+    position: if circuit.closed[id] { :closed } else if blown.has(id) { :blown } else { :open },
   }
 }
 
@@ -205,7 +212,7 @@ pub data CrewView {
   free_at: Int?,
 }
 
-fn crew_views(game: Game) -> List<CrewView> {
+fn crew_views(game: Game, findings: [Finding]) -> List<CrewView> {
   network = game.grid.circuit.network
 
   // The jobs that are left when the drill ends are never done.
@@ -213,7 +220,6 @@ fn crew_views(game: Game) -> List<CrewView> {
     return game.crews.map(crew => crew_view(network, crew, Forecast {}))
   }
 
-  findings = List.filled_by(network.places.size, id => game.grid.finding(id))
   game.crews.map(
     crew => crew_view(network, crew, forecast_for(crew, network, findings, game.minute))
   )
@@ -240,11 +246,14 @@ fn crew_view(network: Network, crew: Crew, forecast: Forecast) -> CrewView {
 pub data ReportView { minute: Int, crew: Name, job: JobView, outcome: Text, refusal: RefusalView? }
 pub data RefusalView { reason: Text, place: Name? = none }
 
-fn report_view(game: Game, report: Report) -> ReportView {
-  network = game.grid.circuit.network
+fn report_views(network: Network, crews: [Crew], reports: [Report]) -> List<ReportView> {
+  reports.map(report => report_view(network, crews, report))
+}
+
+fn report_view(network: Network, crews: [Crew], report: Report) -> ReportView {
   ReportView {
     minute: report.minute,
-    crew: game.crews[report.crew].name,
+    crew: crews[report.crew].name,
     job: job_view(network, report.job),
     outcome: outcome_word(report.outcome),
     refusal: if report.outcome is :refused(refusal) {
