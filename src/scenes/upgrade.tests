@@ -1,4 +1,4 @@
-// Starting the server on data that an earlier version saved.
+// Starting the server on data that an earlier version saved. README.md lists the versions.
 import server/scenarios {
   Reply, anonymous, becomes_true, day, kill, move_clock, power_loss, start, wait, write_file,
 }
@@ -8,30 +8,31 @@ import ./helpers {
   path_of, position_of, refused_behind_n5, reports_of, times_of,
 }
 
-// The first version saved this folder in the first second of a scene. It has Ann's Frostford
-// drills, each with a title that says how she left it.
-const old_data = embed "../../test/old_data/"
+// Each folder was saved in a scene, by the version that it's named for. It has Ann's Frostford
+// drills, each with a title that says how she left it. Those that are running were started in the
+// scene's first second, at the pace of a real clock.
 
-// The first version saved this folder too, in the same way. Each drill has 30-minute breaks on
-// School Hill and Birch Heights, and Red repairs the first from minute 23 to 53, behind blown N5.
-// The clocks run at the pace of a real one.
-const old_repairs = embed "../../test/old_repairs/"
+// Each drill has a break on School Hill or on Hospital.
+const v1_one_break = embed "../../test/old_data/v1_one_break/"
 
-// The second version saved this folder, in the same way.
-const old_data_2 = embed "../../test/old_data_2/"
+// Each drill has 30-minute breaks on School Hill and Birch Heights, which blew N5 and S3. Red
+// repairs the first from minute 23 to 53, without opening N5.
+const v1_two_blown_fuses = embed "../../test/old_data/v1_two_blown_fuses/"
 
-// The third version saved this folder in the 19th minute of a scene.
-const old_data_3 = embed "../../test/old_data_3/"
+// Each drill has a break on School Hill.
+const v2_without_history = embed "../../test/old_data/v2_without_history/"
 
-// Starts this version on that data, once it's `age` old.
-fn with_old_data(age: Duration = 1s, scenario: fn()) { with_data(old_data, age, scenario) }
+// This is `v1_two_blown_fuses`, upgraded in the scene's 19th minute. Two members then joined under
+// names with an @.
+const v3_upgraded_with_addresses = embed "../../test/old_data/v3_upgraded_with_addresses/"
 
-fn with_data(files: [(Str, [u8])], age: Duration, scenario: fn()) {
+// Starts today's version on that data, once it's `age` old.
+fn with_data(files: [(Str, [u8])], age: Duration, scene: fn()) {
   scenarios.run(main.main, autostart: false, () => {
     for (name, contents) in files { write_file("data/{name}", contents) }
     wait(age)
     start([])
-    scenario()
+    scene()
   })
 }
 
@@ -53,7 +54,7 @@ fn expect_no_history(drill: TestDrill) {
 
 // Red had the jobs of `repair_without_opening`, and was paused at minute 25.
 test "an old repair behind a blown fuse goes on to its end, and is protected" with scenarios {
-  with_old_data(() => {
+  with_data(v1_one_break, 1s, () => {
     drill = old_drill("behind blown")
     board = drill.board()
     expect_total(board, 25, 1800)
@@ -71,7 +72,7 @@ test "an old repair behind a blown fuse goes on to its end, and is protected" wi
 
 // One had those same jobs at minute 10. In the other, Red had opened N4 and held Hospital.
 test "other old drills keep their blown switches, and follow the new rule" with scenarios {
-  with_old_data(() => {
+  with_data(v1_one_break, 1s, () => {
     board = old_drill("not begun").skip_to(100)
     expect reports_of(board, "Red") == refused_behind_n5 and position_of(board, "N5") == "blown"
 
@@ -82,7 +83,7 @@ test "other old drills keep their blown switches, and follow the new rule" with 
 
 // This one was saved at minute 0, with those same jobs and its clock at the pace of a real one.
 test "an old running drill keeps the repair that it began after its last save" with scenarios {
-  with_old_data(25m + 30s, () => {
+  with_data(v1_one_break, 25m + 30s, () => {
     drill = old_drill("running")
     board = drill.board()
     expect_total(board, 25, 1800)
@@ -94,14 +95,14 @@ test "an old running drill keeps the repair that it began after its last save" w
 }
 
 test "an old running drill keeps the score that it ended with" with scenarios {
-  with_old_data(day, () => {
+  with_data(v1_one_break, day, () => {
     drill = old_drill("running")
     expect_restored(drill.board(), 62, 4464)
   })
 }
 
 test "the old rule ends at the first start, however often the server restarts" with scenarios {
-  with_old_data(10m, () => {
+  with_data(v1_one_break, 10m, () => {
     power_loss()
     wait(1h)
     start([])
@@ -113,7 +114,7 @@ test "the old rule ends at the first start, however often the server restarts" w
 
 // It was saved at minute 0, with the jobs of `repair_without_opening`.
 test "a drill that the second version left running isn't played by the old rule" with scenarios {
-  with_data(old_data_2, 25m + 30s, () => {
+  with_data(v2_without_history, 25m + 30s, () => {
     drill = old_drill("running")
     board = drill.board()
     expect board.int_at("minute") == 25 and reports_of(board, "Red") == refused_behind_n5
@@ -123,7 +124,7 @@ test "a drill that the second version left running isn't played by the old rule"
 // ## Which switches an upgrade opens
 
 test "a repair that ended before the upgrade opens no switch" with scenarios {
-  with_data(old_repairs, 18m + 30s, () => {
+  with_data(v1_two_blown_fuses, 18m + 30s, () => {
     drill = old_drill("running from 50")
     for _ in 0..2 {
       board = drill.board()
@@ -148,7 +149,7 @@ test "blown switches open only if the repair is under way in the minute of the u
     ("paused at 40", 1h, 40, "open open"),
   )
 
-  with_data(old_repairs, downtime + 30s, () => {
+  with_data(v1_two_blown_fuses, downtime + 30s, () => {
     drill = old_drill(title)
     expect drill.board().int_at("minute") == minute and n5_and_s3(drill.board()) == positions
 
@@ -164,7 +165,7 @@ test "blown switches open only if the repair is under way in the minute of the u
 // At minute 30, Blue was told to patrol Birch Heights, open S3 and repair it. The clock ran
 // from 50.
 test "a repair that's under way behind an open switch opens no other" with scenarios {
-  with_data(old_repairs, 18m + 30s, () => {
+  with_data(v1_two_blown_fuses, 18m + 30s, () => {
     drill = old_drill("both crews")
     expect drill.board().int_at("minute") == 68 and n5_and_s3(drill.board()) == "blown open"
     expect reports_of(drill.skip_to(100), "Blue").last() == "96 repair Birch Heights: done"
@@ -175,7 +176,7 @@ test "whatever fails during an upgrade, it opens only the switches that a repair
     with scenarios {
   set_time_limit(120s)
   scenarios.run(main.main, autostart: false, () => {
-    for (name, contents) in old_repairs { write_file("data/{name}", contents) }
+    for (name, contents) in v1_two_blown_fuses { write_file("data/{name}", contents) }
     move_clock(18m)
     simulate(() => {
       start([])
@@ -190,7 +191,7 @@ test "whatever fails during an upgrade, it opens only the switches that a repair
 
 // The third version upgraded this one at minute 68, and opened both switches.
 test "a drill that has already been upgraded stays as it is" with scenarios {
-  with_data(old_data_3, 20m + 30s, () => {
+  with_data(v3_upgraded_with_addresses, 20m + 30s, () => {
     board = old_drill("running from 50").board()
     expect board.int_at("minute") == 70 and n5_and_s3(board) == "open open"
   })
@@ -199,7 +200,7 @@ test "a drill that has already been upgraded stays as it is" with scenarios {
 // ## From before a drill kept its history
 
 test "the first version's drills have no history, even once they've played on" with scenarios {
-  with_old_data(10m, () => {
+  with_data(v1_one_break, 10m, () => {
     for title in ["behind blown", "running"] {
       drill = old_drill(title)
       expect_no_history(drill)
@@ -211,7 +212,7 @@ test "the first version's drills have no history, even once they've played on" w
 
 // Red had been told to patrol School Hill, open N5, repair it and close N5.
 test "a drill that the second version paused at minute 40 plays on" with scenarios {
-  with_data(old_data_2, 1s, () => {
+  with_data(v2_without_history, 1s, () => {
     drill = old_drill("paused")
     board = drill.board()
     expect_total(board, 40, 2880)
@@ -223,7 +224,7 @@ test "a drill that the second version paused at minute 40 plays on" with scenari
 // ## Newer features on old data
 
 test "the first version's drills show their times" with scenarios {
-  with_old_data(() => {
+  with_data(v1_one_break, 1s, () => {
     expect times_of(old_drill("behind blown").board())
       == ["Red: until 53, ends 53 62, free 62", "Blue: free 25"]
     expect times_of(old_drill("not begun").board())[0] == "Red: until 12, ends 22 - -, free -"
@@ -232,7 +233,7 @@ test "the first version's drills show their times" with scenarios {
 
 // That version didn't keep the storm's breaks, so the repair's minutes come from its finding.
 test "the second version's drills show their times as their clocks run" with scenarios {
-  with_data(old_data_2, 22m + 30s, () => {
+  with_data(v2_without_history, 22m + 30s, () => {
     expect times_of(old_drill("running").board())
       == ["Red: until 23, ends 53 62, free 62", "Blue: free 22"]
   })
@@ -241,7 +242,7 @@ test "the second version's drills show their times as their clocks run" with sce
 test "an earlier member who's named by an address is seated, kept by a rematch and may leave"
     with scenarios {
   name = each("bo@north", "Bo @ Depot")
-  with_data(old_data_3, 20m, () => {
+  with_data(v3_upgraded_with_addresses, 20m, () => {
     (ann, member) = (log_in("ann"), log_in(name))
     original = TestDrill(ann, hamlet())
     original.seat(name, as_dispatcher)
