@@ -25,9 +25,7 @@ pub spec fn State.looks_like(self, other: State, id: Str, now: Moment) -> Bool {
     and @drills.get(id) is some(saved)
     and other.drills.get(id) is some(other_saved)
     and saved.looks_like(other_saved)
-    and saved.caught_up(now) is some(present)
-    and other_saved.caught_up(now) is some(other_present)
-    and present.looks_like(other_present)
+    and saved.caught_up(now).looks_like(other_saved.caught_up(now))
 }
 
 // ## Reading
@@ -44,9 +42,7 @@ pub fn State.drill_for(self, caller: SignedIn<Text>, id: Str, action: Action) ->
 pub fn State.drill_at(self, now: Moment, caller: SignedIn<Text>, id: Str, action: Action) -> Drill {
   claim succeeds == @allows(caller.id, id, action)
   claim if succeeds {
-    @drills.get(id) is some(saved)
-      and saved.caught_up(now) is some(present)
-      and identical(result, present)
+    @drills.get(id) is some(saved) and identical(result, saved.caught_up(now))
   }
 
   var drill = @drill_for(caller, id, action)

@@ -52,7 +52,7 @@ pub fn Drill.minute_due(self, now: Moment) -> Size {
 }
 
 // This is for claims, which can't call a method that edits.
-pub fn Drill.caught_up(self, now: Moment) -> Drill? {
+pub fn Drill.caught_up(self, now: Moment) -> Drill {
   var drill = copy self
   drill.catch_up(now)
   drill

@@ -31,7 +31,8 @@ pub data Report { minute: Size, crew: CrewId, job: Job, outcome: Outcome }
 pub type OrderError = game_over | too_many_jobs | no_such_job
 
 // `minute` is the time since the storm, and `dark_minutes` is the total that customers have spent
-// without power. A game that an earlier version began has no `history`.
+// without power. A game has no `history` if it began before the debrief was added, on the first or
+// second of the versions that README.md lists.
 pub type Game {
   pub readonly grid: Grid,
   pub readonly crews: List<Crew>,

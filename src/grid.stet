@@ -14,9 +14,9 @@ pub type Finding = unknown | clear | broken(RepairMinutes) | repaired
 // section would stay isolated, since that depends on which switches are blown.
 pub type Hazard = held(PlaceId) | parallel | overload(PlaceId)
 
-// `breaks` has those that are still to be repaired, and `storm` has all that there were at first,
-// unless an earlier version began the game. They're the drill's secret, so package.stet limits who
-// may call the methods that give them away.
+// `breaks` has those that are still to be repaired, and `storm` has all that there were at first.
+// They're the drill's secret, so package.stet limits who may call the methods that give them away.
+// `storm` is empty if the game began on the first or second of the versions that README.md lists.
 pub type Grid {
   pub readonly circuit: Circuit,
   pub readonly blown: Set<SwitchId>,

@@ -4,8 +4,8 @@ import ./game { CrewId }
 
 pub type Role = trainer | dispatcher | crew_leader(List<CrewId>)
 
-// To `supervise` is to run the clock, choose the players, see the hidden breaks or delete the
-// drill.
+// To `supervise` is to run the clock or skip ahead, choose the players, see the hidden breaks, set
+// up a rematch or delete the drill.
 pub type Action = look | supervise | order(CrewId, Task)
 
 pub fn Role.may(self, action: Action) -> Bool {
